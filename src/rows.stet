@@ -1,0 +1,49 @@
+// The lines of numbers that the input files are made of, and what can be wrong with one.
+
+pub type Finite = F64 where it.is_finite()
+
+pub type Problem =
+  | not_a_number(column: Int)
+  | not_one_margin
+  | no_header
+  | not_an_endpoint
+  | not_a_probability
+  | margin_does_not_rise
+  | probability_falls
+  | no_endpoints
+
+pub fn Problem.message(self) -> Text {
+  match self {
+    :not_a_number(column) => "column {column} isn't a finite number"
+    :not_one_margin => "expected one margin"
+    :no_header => "a table begins with the line margin,probability"
+    :not_an_endpoint => "expected a margin and a probability"
+    :not_a_probability => "the probability isn't between 0 and 1"
+    :margin_does_not_rise => "the margin isn't above the one before it"
+    :probability_falls => "the probability is below the one before it"
+    :no_endpoints => "the table has no endpoints"
+  }
+}
+
+// Reads numbers with commas between them. A blank line has none.
+pub fn parse_numbers(line: [u8]) -> List<Finite> {
+  var numbers = List<Finite>()
+  if line.trim().is_empty() { return numbers }
+  for cell in line.split(',') {
+    number = cell.trim().to_float() else fail Problem.not_a_number(numbers.size + 1)
+    numbers.push(number)
+  }
+
+  numbers
+}
+
+// Refuses a blank line, since skipping it would put the later answers beside the wrong margins.
+pub fn parse_margin(line: [u8]) -> Finite {
+  [margin] = parse_numbers(line) else fail Problem.not_one_margin
+  margin
+}
+
+expect parse_numbers("1, -2.5 ,+3e2") == [1.0, -2.5, 300.0]
+expect parse_numbers(" ") == []
+expect parse_numbers("1,{each("", "x", "nan", "inf", "1e999", "2 3")}") fails :not_a_number(2)
+expect parse_margin(each("", "1,2")) fails :not_one_margin

@@ -1,0 +1,36 @@
+// A calibration table as CSV: a header, and then a line for each endpoint.
+import ./calibration { Endpoint, Probability, Table }
+import ./rows { Problem }
+
+const header = "margin,probability"
+
+// Reads a table a line at a time. The file may have been edited, so every rule is tested again.
+pub type Parser { has_header: Bool = false, table: Table? = none }
+
+pub fn Parser.new() -> Parser { Parser {} }
+
+pub fn Parser.add_line(edit self, line: [u8]) {
+  if line.trim().is_empty() { return }
+  if not @has_header {
+    if line.trim() != header.bytes { fail Problem.no_header }
+    @has_header = true
+    return
+  }
+
+  endpoint = parse_endpoint(line)
+  if edit @table is some(table) {
+    if endpoint.margin <= table.last().margin { fail Problem.margin_does_not_rise }
+    if endpoint.probability < table.last().probability { fail Problem.probability_falls }
+    table.push(endpoint)
+  } else {
+    @table = Table.new(endpoint)
+  }
+}
+
+pub fn Parser.finish(take self) -> Table { @table else fail Problem.no_endpoints }
+
+fn parse_endpoint(line: [u8]) -> Endpoint {
+  [margin, value] = rows.parse_numbers(line) else fail Problem.not_an_endpoint
+  probability = Probability.of(value) else fail Problem.not_a_probability
+  Endpoint { margin, probability }
+}
