@@ -5,6 +5,8 @@ pub type Finite = F64 where it.is_finite()
 pub type Problem =
   | not_a_number(column: Int)
   | not_one_margin
+  | wrong_feature_count(expected: Size, found: Size)
+  | margin_overflows
   | no_header
   | not_an_endpoint
   | not_a_probability
@@ -16,6 +18,9 @@ pub fn Problem.message(self) -> Text {
   match self {
     :not_a_number(column) => "column {column} isn't a finite number"
     :not_one_margin => "expected one margin"
+    :wrong_feature_count(expected, found) =>
+      "expected {expected.with_noun("feature", "features")}, but found {found}"
+    :margin_overflows => "the margin is too large to be finite"
     :no_header => "a table begins with the line margin,probability"
     :not_an_endpoint => "expected a margin and a probability"
     :not_a_probability => "the probability isn't between 0 and 1"

@@ -1,0 +1,3 @@
+bias 1
+2
+nan

@@ -1,0 +1,1 @@
+bias 1

@@ -1,0 +1,2 @@
+bias 1
+2 3
