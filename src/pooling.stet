@@ -1,0 +1,124 @@
+// Fits a table to a labeled sample, by pooling adjacent blocks that violate order.
+import ./calibration { Endpoint, Margin, Probability, Table }
+
+pub data Example { margin: Margin, is_positive: Bool }
+
+// The examples at `start..end` of the sorted sample, whose margins run from `low` to `high`.
+data Block {
+  start: Size,
+  end: Size,
+  low: Margin,
+  high: Margin,
+  positives: Size,
+  probability: Probability,
+} where start < end, positives <= end - start
+
+fn Block.new(start: Size, end: Size, low: Margin, high: Margin, positives: Size) -> Block {
+  Block { start, end, low, high, positives, probability: F64(positives) / F64(end - start) }
+}
+
+fn Block.joined(self, next: Block) -> Block {
+  Block.new(@start, next.end, @low, next.high, @positives + next.positives)
+}
+
+pub fn fit(take examples: List<Example>) -> Table {
+  require not examples.is_empty()
+
+  examples.sort_by(example => example.margin)
+  table_of(pool(examples))
+}
+
+spec fn is_sorted(examples: [Example]) -> Bool {
+  every later in 0..examples.size {
+    every earlier in 0..later { examples[earlier].margin <= examples[later].margin }
+  }
+}
+
+// Whether the block is true to its examples, and doesn't end in the middle of a tie.
+spec fn describes(block: Block, sorted: [Example]) -> Bool {
+  block.end <= sorted.size
+    and block.low == sorted[block.start].margin
+    and block.high == sorted[block.end - 1].margin
+    and block.positives == sorted[block.start..block.end].count(example => example.is_positive)
+    and block.probability == F64(block.positives) / F64(block.end - block.start)
+    and (block.end == sorted.size or block.high < sorted[block.end].margin)
+}
+
+// Whether the blocks hold each of the first `size` examples once.
+spec fn covers(blocks: [Block], size: Int) -> Bool {
+  if blocks.size == 0 { return size == 0 }
+  blocks[0].start == 0
+    and blocks[blocks.size - 1].end == size
+    and every at in 1..blocks.size { blocks[at - 1].end == blocks[at].start }
+}
+
+spec fn is_rising(blocks: [Block]) -> Bool {
+  (every block in blocks { block.low <= block.high }) and every at in 1..blocks.size {
+    blocks[at - 1].high < blocks[at].low and blocks[at - 1].probability < blocks[at].probability
+  }
+}
+
+fn pool(sorted: [Example]) -> List<Block> {
+  proved require is_sorted(sorted)
+
+  claim covers(result, sorted.size)
+  claim every block in result { describes(block, sorted) }
+  claim is_rising(result)
+
+  var blocks = List<Block>(), done = 0
+  while done < sorted.size {
+    invariant 0 <= done <= sorted.size and covers(blocks, done) and is_rising(blocks)
+    invariant every each_block in blocks { describes(each_block, sorted) }
+
+    var block = ties_from(sorted, done)
+    while blocks.last() is some(previous) and previous.probability >= block.probability {
+      invariant describes(block, sorted) and covers(blocks, block.start) and is_rising(blocks)
+      invariant every each_block in blocks { describes(each_block, sorted) }
+
+      block = previous.joined(block)
+      _ = blocks.pop()
+    }
+
+    done = block.end
+    blocks.push(block)
+  }
+
+  blocks
+}
+
+// Equal margins have to get one probability, so they start out as one block.
+fn ties_from(sorted: [Example], start: Size) -> Block {
+  require start < sorted.size
+  proved require is_sorted(sorted)
+
+  claim result.start == start and describes(result, sorted)
+
+  margin = sorted[start].margin
+  var end = start + 1
+  while end < sorted.size and sorted[end].margin == margin { end += 1 }
+  positives = sorted[start..end].count(example => example.is_positive)
+  Block.new(start, end, margin, margin, positives)
+}
+
+fn Block.endpoint(self, margin: Margin) -> Endpoint {
+  Endpoint { margin, probability: @probability }
+}
+
+// A block gets a row for each end, or just one if they're the same margin.
+fn table_of(blocks: [Block]) -> Table {
+  require not blocks.is_empty()
+  proved require is_rising(blocks)
+
+  claim every block in blocks {
+    result.endpoints.has(block.endpoint(block.low))
+      and result.endpoints.has(block.endpoint(block.high))
+  }
+
+  var table = Table.new(blocks[0].endpoint(blocks[0].low))
+  for at, block in blocks {
+    if at > 0 { table.push(block.endpoint(block.low)) }
+    if block.high > block.low { table.push(block.endpoint(block.high)) }
+  }
+
+  table
+}
