@@ -1,14 +1,24 @@
 // The command line. This is the only Stet module that reads or writes files.
 import cli
+import grants
 import io
 import system
 import ./calibration { Margin, Table }
+import ./pooling { Example }
 import ./rows { Problem }
+import ./scorer { Scorer }
 import ./table_file
 
 // Turns an old linear scorer's margins into probabilities.
 type Command =
+  | fit(Fit)      // score a labeled sample, and write a calibration table
   | apply(Apply)  // print the probability of each margin
+
+data Fit {
+  weights: cli.File,  // the scorer's weights
+  out: cli.File?,     // where to save the table, instead of printing it
+  sample: cli.File?,  // a label and its features on each line, or standard input if it's left out
+}
 
 data Apply {
   table: cli.File,     // a calibration table
@@ -16,6 +26,11 @@ data Apply {
 }
 
 Command is cli.Cli
+
+Fit is cli.Cli {
+  weights as "--weights FILE", out as "--out FILE", sample as "SAMPLE"
+}
+
 Apply is cli.Cli { table as "--table FILE", margins as "MARGINS" }
 
 type Failure { message: Text }
@@ -31,6 +46,32 @@ fn each_line(take input: io.Reader, name: Str, handle: fn([u8]) fails Problem) {
   })
 }
 
+fn input_name(file: cli.File?) -> Text { file?.text() else "standard input" }
+
+fn score_sample(scorer: Scorer, file: cli.File?) -> List<Example> {
+  var examples = List<Example>()
+  each_line(io.reader_or_stdin(file?.path()), input_name(file), line => {
+    row = rows.parse_labeled(line) else return
+    examples.push(Example { margin: scorer.margin(row.features), is_positive: row.is_positive })
+  })
+
+  examples
+}
+
+fn fit(options: Fit) {
+  scorer = Scorer.load(grants.readable(options.weights.path())) catch e {
+    fail Failure { message: "{options.weights.text()}: {e.message}" }
+  }
+
+  examples = score_sample(scorer, options.sample)
+  if examples.is_empty() {
+    fail Failure { message: "{input_name(options.sample)}: the sample has no examples" }
+  }
+
+  text = table_file.format(pooling.fit(examples))
+  io.save_or_print(options.out?.path(), add => add(text))
+}
+
 fn read_table(file: cli.File) -> Table {
   var parser = table_file.Parser.new()
   each_line(io.reader(file.path()), file.text(), line => parser.add_line(line))
@@ -41,8 +82,10 @@ fn read_table(file: cli.File) -> Table {
 
 fn read_margins(file: cli.File?) -> List<Margin> {
   var margins = List<Margin>()
-  name = file?.text() else "standard input"
-  each_line(io.reader_or_stdin(file?.path()), name, line => margins.push(rows.parse_margin(line)))
+  each_line(io.reader_or_stdin(file?.path()), input_name(file), line => {
+    margins.push(rows.parse_margin(line))
+  })
+
   margins
 }
 
@@ -59,6 +102,7 @@ fn main() -> u8 {
   command = cli.read<Command>("calibrate") catch e { return cli.report(e) }
   {
     match command {
+      :fit(options) => fit(options)
       :apply(options) => apply(options)
     }
   } catch e {

@@ -1,14 +1,55 @@
 // These tests run the real main on a simulated machine.
-import server/scenarios { CommandResult, run_command, write_file }
+import server/scenarios { CommandResult, read_file, run_command, write_file }
 
 const table_text = "margin,probability\n-1,0\n0,0.5\n1,0.5\n3,1\n"
 
+// The C code can't see the simulated disk, so its weights come from testdata/.
+const fit_command = "fit --weights testdata/weights/two.txt"
+
+// The margins are 3, -1, 1 and 0.
+const sample_text = "1,2,1.5\n0,0,1.5\n\n0,0.25,0\n1,1,2.5\n"
+
 fn with_tool(scene: fn()) {
-  scenarios.run(main, autostart: false, files: [("table.csv", table_text)], scene)
+  scenarios.run(
+    main,
+    autostart: false,
+    files: [("table.csv", table_text), ("sample.csv", sample_text)],
+    scene,
+  )
 }
 
 fn refusal(message: Str) -> CommandResult {
   CommandResult { exit_code: 1, stderr: "calibrate: {message}\n" }
+}
+
+test "fit prints a table, or saves it" with scenarios {
+  with_tool(() => {
+    expect run_command("{fit_command} sample.csv") == CommandResult { stdout: table_text }
+    expect run_command("{fit_command} --out new.csv", input: sample_text) == CommandResult {}
+    expect read_file("new.csv") == table_text
+  })
+}
+
+test "fit refuses a bad row, and says which" with scenarios {
+  with_tool(() => {
+    expect run_command(fit_command, input: "1,2,3\n\n0,2\n")
+      == refusal("standard input: line 3: expected 2 features, but found 1")
+    expect run_command(fit_command, input: "1,2,3,4\n")
+      == refusal("standard input: line 1: expected 2 features, but found 3")
+    expect run_command(fit_command, input: "1,1e308,0\n")
+      == refusal("standard input: line 1: the margin is too large to be finite")
+    expect run_command(fit_command, input: "2,0,0\n")
+      == refusal("standard input: line 1: the label isn't 0 or 1")
+  })
+}
+
+test "fit refuses an empty sample, or bad weights" with scenarios {
+  with_tool(() => {
+    expect run_command(fit_command, input: "\n")
+      == refusal("standard input: the sample has no examples")
+    expect run_command("fit --weights testdata/weights/nan.txt sample.csv")
+      == refusal("testdata/weights/nan.txt: line 3: expected one finite weight")
+  })
 }
 
 test "apply prints a probability for each margin, from a file or standard input" with scenarios {

@@ -5,6 +5,7 @@ pub type Finite = F64 where it.is_finite()
 pub type Problem =
   | not_a_number(column: Int)
   | not_one_margin
+  | not_a_label
   | wrong_feature_count(expected: Size, found: Size)
   | margin_overflows
   | no_header
@@ -18,6 +19,7 @@ pub fn Problem.message(self) -> Text {
   match self {
     :not_a_number(column) => "column {column} isn't a finite number"
     :not_one_margin => "expected one margin"
+    :not_a_label => "the label isn't 0 or 1"
     :wrong_feature_count(expected, found) =>
       "expected {expected.with_noun("feature", "features")}, but found {found}"
     :margin_overflows => "the margin is too large to be finite"
@@ -48,7 +50,21 @@ pub fn parse_margin(line: [u8]) -> Finite {
   margin
 }
 
+pub data LabeledRow { is_positive: Bool, features: List<Finite> }
+
+// Reads a label and then the features. Returns none for a blank line.
+pub fn parse_labeled(line: [u8]) -> LabeledRow? {
+  var numbers = parse_numbers(line)
+  if numbers.is_empty() { return none }
+  label = numbers.remove(0)
+  if label != 0.0 and label != 1.0 { fail Problem.not_a_label }
+  LabeledRow { is_positive: label == 1.0, features: numbers }
+}
+
 expect parse_numbers("1, -2.5 ,+3e2") == [1.0, -2.5, 300.0]
 expect parse_numbers(" ") == []
 expect parse_numbers("1,{each("", "x", "nan", "inf", "1e999", "2 3")}") fails :not_a_number(2)
 expect parse_margin(each("", "1,2")) fails :not_one_margin
+expect parse_labeled("1,0,2.5") == LabeledRow { is_positive: true, features: [0.0, 2.5] }
+expect parse_labeled("") is none
+expect parse_labeled("{each("-1", "0.5", "2")},3") fails :not_a_label

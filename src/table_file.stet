@@ -4,6 +4,13 @@ import ./rows { Problem }
 
 const header = "margin,probability"
 
+// Each number has all the digits that it needs to be read back exactly.
+pub fn format(table: Table) -> Text {
+  var text = "{header}\n"
+  for endpoint in table.endpoints { text.add("{endpoint.margin},{endpoint.probability}\n") }
+  text
+}
+
 // Reads a table a line at a time. The file may have been edited, so every rule is tested again.
 pub type Parser { has_header: Bool = false, table: Table? = none }
 

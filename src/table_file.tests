@@ -21,3 +21,16 @@ test "a file that isn't a table is refused" {
   expect parse("{header}\n{each("1", "1,0.5,3")}") fails :not_an_endpoint
   expect parse("{header}\ninf,1") fails :not_a_number(1)
 }
+
+test "a table is read back exactly as it was written" (table: Table) {
+  expect parse(format(table)).endpoints == table.endpoints
+}
+
+test "extreme and neighboring margins survive being written" {
+  var table = Table.new(Endpoint { margin: F64.min_value(), probability: 1e-9 })
+  for margin in [-0.0, F64.from_bits(1), 0.1, 0.1.nextafter(1.0), F64.max_value()] {
+    table.push(Endpoint { margin, probability: 1.0 / 3.0 })
+  }
+
+  expect parse(format(table)).endpoints == table.endpoints
+}

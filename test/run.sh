@@ -18,10 +18,17 @@ expect_text() {
   grep -qF -- "$2" "$1" || { echo "expected '$2' in $1, but got: $(cat "$1")"; exit 1; }
 }
 
-printf 'margin,probability\n-1,0\n0,0.5\n1,0.5\n3,1\n' > table.csv
+printf '%s\n' 'bias 0.5' 2 -1 > weights.txt
+printf '%s\n' 1,2,1.5 0,0,1.5 0,0.25,0 1,1,2.5 > sample.csv
+expect_exit 0 "$PROGRAM" fit --weights weights.txt --out table.csv sample.csv
+printf '%s\n' margin,probability -1,0 0,0.5 1,0.5 3,1 | diff - table.csv
+
 printf '%s\n' -7 -0.5 2 9 > margins
 expect_exit 0 "$PROGRAM" apply --table table.csv margins
 printf '%s\n' 0 0.25 0.75 1 | diff - out
+
+expect_exit 1 "$PROGRAM" fit --weights missing sample.csv
+expect_text err 'missing: No such file or directory'
 
 expect_exit 1 "$PROGRAM" apply --table missing margins
 expect_text err 'no such file or folder'
