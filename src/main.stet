@@ -17,7 +17,7 @@ type Command =
 data Fit {
   weights: cli.File,  // the scorer's weights
   out: cli.File?,     // where to save the table, instead of printing it
-  sample: cli.File?,  // a label and its features on each line, or standard input if it's left out
+  sample: cli.File,   // a label and its features on each line
 }
 
 data Apply {
@@ -46,11 +46,9 @@ fn each_line(take input: io.Reader, name: Str, handle: fn([u8]) fails Problem) {
   })
 }
 
-fn input_name(file: cli.File?) -> Text { file?.text() else "standard input" }
-
-fn score_sample(scorer: Scorer, file: cli.File?) -> List<Example> {
+fn score_sample(scorer: Scorer, file: cli.File) -> List<Example> {
   var examples = List<Example>()
-  each_line(io.reader_or_stdin(file?.path()), input_name(file), line => {
+  each_line(io.reader(file.path()), file.text(), line => {
     row = rows.parse_labeled(line) else return
     examples.push(Example { margin: scorer.margin(row.features), is_positive: row.is_positive })
   })
@@ -58,14 +56,25 @@ fn score_sample(scorer: Scorer, file: cli.File?) -> List<Example> {
   examples
 }
 
+fn refuse_to_overwrite(input: cli.File, out: cli.File) {
+  if io.is_same_file(input.path(), out.path()) {
+    fail Failure { message: "{input.text()}: the table would overwrite this input" }
+  }
+}
+
 fn fit(options: Fit) {
+  if options.out is some(out) {
+    refuse_to_overwrite(options.weights, out)
+    refuse_to_overwrite(options.sample, out)
+  }
+
   scorer = Scorer.load(grants.readable(options.weights.path())) catch e {
     fail Failure { message: "{options.weights.text()}: {e.message}" }
   }
 
   examples = score_sample(scorer, options.sample)
   if examples.is_empty() {
-    fail Failure { message: "{input_name(options.sample)}: the sample has no examples" }
+    fail Failure { message: "{options.sample.text()}: the sample has no examples" }
   }
 
   text = table_file.format(pooling.fit(examples))
@@ -82,7 +91,7 @@ fn read_table(file: cli.File) -> Table {
 
 fn read_margins(file: cli.File?) -> List<Margin> {
   var margins = List<Margin>()
-  each_line(io.reader_or_stdin(file?.path()), input_name(file), line => {
+  each_line(io.reader_or_stdin(file?.path()), file?.text() else "standard input", line => {
     margins.push(rows.parse_margin(line))
   })
 

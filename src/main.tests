@@ -1,5 +1,5 @@
 // These tests run the real main on a simulated machine.
-import server/scenarios { CommandResult, read_file, run_command, write_file }
+import server/scenarios { CommandResult, check_all_or_nothing, read_file, run_command, write_file }
 
 const table_text = "margin,probability\n-1,0\n0,0.5\n1,0.5\n3,1\n"
 
@@ -22,33 +22,58 @@ fn refusal(message: Str) -> CommandResult {
   CommandResult { exit_code: 1, stderr: "calibrate: {message}\n" }
 }
 
+fn fit_sample(text: Str) -> CommandResult {
+  write_file("sample.csv", text)
+  run_command("{fit_command} --out table.csv sample.csv")
+}
+
 test "fit prints a table, or saves it" with scenarios {
   with_tool(() => {
     expect run_command("{fit_command} sample.csv") == CommandResult { stdout: table_text }
-    expect run_command("{fit_command} --out new.csv", input: sample_text) == CommandResult {}
+    expect run_command("{fit_command} --out new.csv sample.csv") == CommandResult {}
     expect read_file("new.csv") == table_text
   })
 }
 
 test "fit refuses a bad row, and says which" with scenarios {
   with_tool(() => {
-    expect run_command(fit_command, input: "1,2,3\n\n0,2\n")
-      == refusal("standard input: line 3: expected 2 features, but found 1")
-    expect run_command(fit_command, input: "1,2,3,4\n")
-      == refusal("standard input: line 1: expected 2 features, but found 3")
-    expect run_command(fit_command, input: "1,1e308,0\n")
-      == refusal("standard input: line 1: the margin is too large to be finite")
-    expect run_command(fit_command, input: "2,0,0\n")
-      == refusal("standard input: line 1: the label isn't 0 or 1")
+    expect fit_sample("1,2,3\n\n0,2\n")
+      == refusal("sample.csv: line 3: expected 2 features, but found 1")
+    expect fit_sample("1,2,3,4\n")
+      == refusal("sample.csv: line 1: expected 2 features, but found 3")
+    expect fit_sample("1,1e308,0\n")
+      == refusal("sample.csv: line 1: the margin is too large to be finite")
+    expect fit_sample("2,0,0\n") == refusal("sample.csv: line 1: the label isn't 0 or 1")
   })
 }
 
 test "fit refuses an empty sample, or bad weights" with scenarios {
   with_tool(() => {
-    expect run_command(fit_command, input: "\n")
-      == refusal("standard input: the sample has no examples")
+    expect fit_sample("\n") == refusal("sample.csv: the sample has no examples")
     expect run_command("fit --weights testdata/weights/nan.txt sample.csv")
       == refusal("testdata/weights/nan.txt: line 3: expected one finite weight")
+  })
+}
+
+test "a fit that's refused leaves the old table alone" with scenarios {
+  with_tool(() => {
+    expect fit_sample("1,2,3\n0,2\n").exit_code == 1
+    expect read_file("table.csv") == table_text
+  })
+}
+
+test "whatever fails, the saved table is the old one or the new one" with scenarios {
+  with_tool(() => {
+    write_file("sample.csv", "0,1,1\n1,2,2\n")
+    check_all_or_nothing("{fit_command} --out table.csv sample.csv")
+  })
+}
+
+test "fit doesn't write over its sample" with scenarios {
+  with_tool(() => {
+    expect run_command("{fit_command} --out ./sample.csv sample.csv")
+      == refusal("sample.csv: the table would overwrite this input")
+    expect read_file("sample.csv") == sample_text
   })
 }
 

@@ -27,6 +27,11 @@ printf '%s\n' -7 -0.5 2 9 > margins
 expect_exit 0 "$PROGRAM" apply --table table.csv margins
 printf '%s\n' 0 0.25 0.75 1 | diff - out
 
+ln -s weights.txt link
+expect_exit 1 "$PROGRAM" fit --weights weights.txt --out link sample.csv
+expect_text err 'weights.txt: the table would overwrite this input'
+expect_text weights.txt 'bias 0.5'
+
 expect_exit 1 "$PROGRAM" fit --weights missing sample.csv
 expect_text err 'missing: No such file or directory'
 
