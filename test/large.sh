@@ -1,0 +1,51 @@
+#!/bin/sh
+# Fits and applies a table at a realistic size, and checks the answers against margins from awk.
+set -eu
+
+# Every weight and feature is a multiple of 1/64, so awk's margins are exactly those of C.
+awk -v rows=300000 -v features=20 'BEGIN {
+  srand(1)
+  print "bias 0.25" > "weights.txt"
+  for (i = 0; i < features; i++) {
+    weight[i] = int(rand() * 128 - 64) / 64
+    print weight[i] > "weights.txt"
+  }
+  for (row = 0; row < rows; row++) {
+    margin = 0.25
+    line = ""
+    for (i = 0; i < features; i++) {
+      value = int(rand() * 128 - 64) / 64
+      margin += weight[i] * value
+      line = line "," value
+    }
+    label = rand() < 1 / (1 + exp(-margin))
+    print label line > "sample.csv"
+    print label > "labels"
+    printf "%.17g\n", margin > "margins"
+  }
+}'
+
+"$PROGRAM" fit --weights weights.txt --out table.csv sample.csv
+"$PROGRAM" apply --table table.csv margins > probabilities
+[ "$(wc -l < probabilities)" -eq 300000 ]
+
+awk -F, 'NR > 1 {
+  if ($2 < 0 || $2 > 1 || (NR > 2 && ($1 <= margin || $2 < probability))) {
+    print "line " NR " of the table is out of order or out of range"
+    exit 1
+  }
+  margin = $1
+  probability = $2
+}' table.csv
+
+# Of the examples that get a probability, just that share are positive.
+paste probabilities labels | awk '{ count[$1]++; positives[$1] += $2 } END {
+  for (probability in count) {
+    blocks++
+    if (positives[probability] / count[probability] != probability + 0) {
+      print probability " is not the share of positives among the examples that get it"
+      exit 1
+    }
+  }
+  if (blocks < 50) { print "only " blocks " blocks"; exit 1 }
+}'
