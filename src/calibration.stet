@@ -22,7 +22,6 @@ pub type Table { pub readonly endpoints: List<Endpoint> }
 
 pub fn Table.new(first: Endpoint) -> Table { Table { endpoints: [first] } }
 
-pub fn Table.first(self) -> Endpoint { @endpoints[0] }
 pub fn Table.last(self) -> Endpoint { @endpoints[@endpoints.size - 1] }
 
 pub fn Table.push(edit self, endpoint: Endpoint) {
@@ -33,8 +32,10 @@ pub fn Table.push(edit self, endpoint: Endpoint) {
 
 pub fn Table.calibrate(self, margin: Margin) -> Probability {
   // Beyond the table, a margin gets the nearest endpoint's value.
-  claim if margin <= @first().margin { result == @first().probability }
-  claim if margin >= @last().margin { result == @last().probability }
+  spec lowest = @endpoints[0]
+  spec highest = @endpoints[@endpoints.size - 1]
+  claim if margin <= lowest.margin { result == lowest.probability }
+  claim if margin >= highest.margin { result == highest.probability }
 
   // Inside it, the answer is on the line between the margin's two neighbors.
   claim every at in 1..@endpoints.size {
@@ -50,7 +51,7 @@ pub fn Table.calibrate(self, margin: Margin) -> Probability {
   }
 
   above = @endpoints.partition_point(endpoint => endpoint.margin <= margin)
-  if above == 0 { return @first().probability }
+  if above == 0 { return @endpoints[0].probability }
   below = @endpoints[above - 1]
   if above == @endpoints.size or below.margin == margin { return below.probability }
   interpolate(below, @endpoints[above], margin)

@@ -4,10 +4,14 @@ import grants
 import io
 import system
 import ./calibration { Margin, Table }
+import ./old_scorer { OldScorer }
 import ./pooling { Example }
 import ./rows { Problem }
 import ./scorer { Scorer }
 import ./table_file
+
+// Every row that goes to C has had its length checked.
+claim never uses OldScorer.score except [Scorer.margin]
 
 // Turns an old linear scorer's margins into probabilities.
 type Command =

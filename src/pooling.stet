@@ -61,6 +61,7 @@ spec fn is_rising(blocks: [Block]) -> Bool {
 fn pool(sorted: [Example]) -> List<Block> {
   proved require is_sorted(sorted)
 
+  // Each example is in one block, whose probability is its share of positives.
   claim covers(result, sorted.size)
   claim every block in result { describes(block, sorted) }
   claim is_rising(result)
@@ -110,8 +111,8 @@ fn table_of(blocks: [Block]) -> Table {
   proved require is_rising(blocks)
 
   claim every block in blocks {
-    result.endpoints.has(block.endpoint(block.low))
-      and result.endpoints.has(block.endpoint(block.high))
+    result.endpoints.has(Endpoint { margin: block.low, probability: block.probability })
+      and result.endpoints.has(Endpoint { margin: block.high, probability: block.probability })
   }
 
   var table = Table.new(blocks[0].endpoint(blocks[0].low))
