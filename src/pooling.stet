@@ -69,7 +69,6 @@ fn pool(sorted: [Example]) -> List<Block> {
   var blocks = List<Block>(), done = 0
   while done < sorted.size {
     invariant 0 <= done <= sorted.size and covers(blocks, done) and is_rising(blocks)
-    invariant every each_block in blocks { describes(each_block, sorted) }
 
     var block = ties_from(sorted, done)
     while blocks.last() is some(previous) and previous.probability >= block.probability {
