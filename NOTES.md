@@ -16,3 +16,14 @@
 6. A block's probability is the share of positives among the examples whose margins lie in it, and
    no example is left out.
 7. A fit that fails leaves the old table alone, and no fit writes over its own inputs.
+
+## Other rules
+- One bad line refuses the whole run, with its file and line number. Nothing is printed or saved.
+- Blank lines are skipped, except among margins, where line N of the output answers line N.
+- A row is refused if its sum overflows at any point, even if later terms would have canceled that.
+- Neighboring blocks with the same probability are pooled too. A block whose examples all have one
+  margin gets one line in the table.
+- A sample needs at least one example. If its labels are all the same, the table is flat.
+- `apply` accepts a table that was written by hand, if its margins strictly rise and it keeps rule 1.
+- The weights have to be an ordinary file with a UTF-8 name, since the C code opens it by name in
+  its sandbox. The other inputs may be pipes.
