@@ -38,6 +38,8 @@ it can read. A sample of 3 million rows of 20 features takes about 10 seconds an
 
 ## What's proved
 - A table's margins rise and its probabilities never fall, whether it was fitted or read from a file.
+- Fitting and calibrating always finish without a panic, and every probability that they work out
+  is from 0 to 1.
 - A margin at or beyond either end of the table gets that end's value.
 - A margin at an endpoint gets its value, and one between two endpoints stays between their values.
 - Between two endpoints, the answer is on the straight line to within about 1e-14, if they're
@@ -47,7 +49,6 @@ it can read. A sample of 3 million rows of 20 features takes about 10 seconds an
   probability is its share of positives, and the table has that value at both of the block's ends.
 
 ## What's checked as it runs
-- Every probability is from 0 to 1.
 - Every margin is finite as it arrives from C. The scorer reports an overflow itself, and that row
   is refused. If it did return a margin that isn't finite, the program would stop with a panic.
 

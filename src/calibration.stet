@@ -31,6 +31,10 @@ pub fn Table.push(edit self, endpoint: Endpoint) {
 }
 
 pub fn Table.calibrate(self, margin: Margin) -> Probability {
+  // Every margin gets an answer. So the check that it's from 0 to 1 never fails.
+  claim never panics
+  claim terminates
+
   // Beyond the table, a margin gets the nearest endpoint's value.
   spec lowest = @endpoints[0]
   spec highest = @endpoints[@endpoints.size - 1]
@@ -79,6 +83,7 @@ fn interpolate(below: Endpoint, above: Endpoint, margin: Margin) -> Probability 
     fraction_between(below.margin, above.margin, margin)
   } else {
     // The distance between two finite margins can overflow, but half of it can't.
+    proof halves_are_apart(below.margin, above.margin)
     fraction_between(below.margin / 2.0, above.margin / 2.0, margin / 2.0)
   }
 
@@ -95,4 +100,15 @@ fn fraction_between(low: Margin, high: Margin, margin: Margin) -> F64 {
   claim 0.0 <= result <= 1.0
 
   (margin - low) / (high - low)
+}
+
+proof fn halves_are_apart(low: Margin, high: Margin) {
+  require low < high, not (high - low).is_finite()
+
+  claim low / 2.0 < high / 2.0 and (high / 2.0 - low / 2.0).is_finite()
+
+  half = F64.max_value() / 2.0
+  prove -half <= low / 2.0 and high / 2.0 <= half
+  prove high / 2.0 - low / 2.0 <= half - low / 2.0
+  prove half - low / 2.0 <= half - -half
 }

@@ -14,15 +14,31 @@ data Block {
 } where start < end, positives <= end - start
 
 fn Block.new(start: Size, end: Size, low: Margin, high: Margin, positives: Size) -> Block {
-  Block { start, end, low, high, positives, probability: F64(positives) / F64(end - start) }
+  require start < end, positives <= end - start
+
+  Block { start, end, low, high, positives, probability: share(positives, end - start) }
+}
+
+fn share(part: Size, whole: Size) -> F64 {
+  require 0 < whole, part <= whole
+
+  claim 0.0 <= result <= 1.0
+
+  F64(part) / F64(whole)
 }
 
 fn Block.joined(self, next: Block) -> Block {
+  require @end == next.start
+
   Block.new(@start, next.end, @low, next.high, @positives + next.positives)
 }
 
 pub fn fit(take examples: List<Example>) -> Table {
   require not examples.is_empty()
+
+  // Any sample gets a table. So the check that each probability is from 0 to 1 never fails.
+  claim never panics
+  claim terminates
 
   examples.sort_by(example => example.margin)
   table_of(pool(examples))
