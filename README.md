@@ -40,6 +40,7 @@ it can read. A sample of 3 million rows of 20 features takes about 10 seconds an
 - A table's margins rise and its probabilities never fall, whether it was fitted or read from a file.
 - Fitting and calibrating always finish without a panic, and every probability that they work out
   is from 0 to 1.
+- Of any two margins, the higher never gets the lower probability, even by a rounding error.
 - A margin at or beyond either end of the table gets that end's value.
 - A margin at an endpoint gets its value, and one between two endpoints stays between their values.
 - Between two endpoints, the answer is on the straight line to within about 1e-14, if they're
@@ -55,5 +56,4 @@ it can read. A sample of 3 million rows of 20 features takes about 10 seconds an
 ## What's only tested
 - All of the C code, and reading and writing the files, including that a table reads back exactly.
 - That the fit is the best monotone one, by comparing it with a formula that does no pooling.
-- That of two margins between the same endpoints, the higher never gets the lower probability.
 - That a failed fit leaves the old table whole, and that `--out` can't overwrite an input.

@@ -1,4 +1,5 @@
 // A calibration table, and how it turns a margin into a probability.
+part proofs/calibration
 
 pub type Margin = F64 where it.is_finite()
 pub type Probability = F64 where 0.0 <= it <= 1.0
@@ -61,6 +62,21 @@ pub fn Table.calibrate(self, margin: Margin) -> Probability {
   interpolate(below, @endpoints[above], margin)
 }
 
+// A higher margin never gets a lower probability, however the arithmetic rounds.
+pub proof fn calibrating_keeps_order(table: Table, lower: Margin, higher: Margin) {
+  require lower <= higher
+
+  claim table.calibrate(lower) <= table.calibrate(higher)
+
+  // Either an endpoint separates the two margins, or they have the same neighbors.
+  above = table.endpoints.partition_point(endpoint => endpoint.margin <= lower)
+  if 0 < above < table.endpoints.size
+      and table.endpoints[above - 1].margin < lower
+      and higher < table.endpoints[above].margin {
+    interpolating_keeps_order(table.endpoints[above - 1], table.endpoints[above], lower, higher)
+  }
+}
+
 // Whether `probability` is within 1e-14 of the line from `below` to `above`. The prover only bounds
 // rounding inside a range, so this says nothing of endpoints that are huge or all but equal.
 spec fn is_on_line(below: Endpoint, above: Endpoint, margin: F64, probability: F64) -> Bool {
@@ -100,15 +116,4 @@ fn fraction_between(low: Margin, high: Margin, margin: Margin) -> F64 {
   claim 0.0 <= result <= 1.0
 
   (margin - low) / (high - low)
-}
-
-proof fn halves_are_apart(low: Margin, high: Margin) {
-  require low < high, not (high - low).is_finite()
-
-  claim low / 2.0 < high / 2.0 and (high / 2.0 - low / 2.0).is_finite()
-
-  half = F64.max_value() / 2.0
-  prove -half <= low / 2.0 and high / 2.0 <= half
-  prove high / 2.0 - low / 2.0 <= half - low / 2.0
-  prove half - low / 2.0 <= half - -half
 }
