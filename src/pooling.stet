@@ -120,6 +120,11 @@ fn Block.endpoint(self, margin: Margin) -> Endpoint {
   Endpoint { margin, probability: @probability }
 }
 
+spec fn is_end_of(endpoint: Endpoint, block: Block) -> Bool {
+  (endpoint.margin == block.low or endpoint.margin == block.high)
+    and endpoint.probability == block.probability
+}
+
 // A block gets a row for each end, or just one if they're the same margin.
 fn table_of(blocks: [Block]) -> Table {
   require not blocks.is_empty()
@@ -128,6 +133,11 @@ fn table_of(blocks: [Block]) -> Table {
   claim every block in blocks {
     result.endpoints.has(Endpoint { margin: block.low, probability: block.probability })
       and result.endpoints.has(Endpoint { margin: block.high, probability: block.probability })
+  }
+
+  // It has no other rows.
+  claim every endpoint in result.endpoints {
+    any block in blocks { is_end_of(endpoint, block) }
   }
 
   var table = Table.new(blocks[0].endpoint(blocks[0].low))
