@@ -1,4 +1,6 @@
 // Fits a table to a labeled sample, by pooling adjacent blocks that violate order.
+part proofs/pooling
+
 import ./calibration { Endpoint, Margin, Probability, Table }
 
 pub data Example { margin: Margin, is_positive: Bool }
@@ -74,6 +76,30 @@ spec fn is_rising(blocks: [Block]) -> Bool {
   }
 }
 
+// Shares are compared as floats. Up to this many examples, that's proved to be exact.
+const max_exact_size = 30_000_000
+
+// A share of positives, with no rounding.
+spec data Share { positives: Int, size: Int }
+
+spec fn Share.is_at_least(self, other: Share) -> Bool {
+  @positives * other.size >= other.positives * @size
+}
+
+spec fn share_in(examples: [Example]) -> Share {
+  Share { positives: examples.count(example => example.is_positive), size: examples.size }
+}
+
+// Whether the block had to be pooled: wherever it's cut between two margins, the parts would
+// violate order or tie.
+spec fn is_indivisible(block: Block, sorted: [Example]) -> Bool {
+  block.end <= sorted.size and every cut in block.start + 1..block.end {
+    if sorted[cut - 1].margin < sorted[cut].margin {
+      share_in(sorted[block.start..cut]).is_at_least(share_in(sorted[cut..block.end]))
+    }
+  }
+}
+
 fn pool(sorted: [Example]) -> List<Block> {
   proved require is_sorted(sorted)
 
@@ -82,15 +108,30 @@ fn pool(sorted: [Example]) -> List<Block> {
   claim every block in result { describes(block, sorted) }
   claim is_rising(result)
 
+  // Blocks are only pooled where they violate order or tie, so the result is as fine as it can be.
+  claim before Block.joined(lower, upper) { lower.probability >= upper.probability }
+  spec is_exact = sorted.size <= max_exact_size
+  claim if is_exact {
+    every block in result { is_indivisible(block, sorted) }
+  }
+
   var blocks = List<Block>(), done = 0
   while done < sorted.size {
     invariant 0 <= done <= sorted.size and covers(blocks, done) and is_rising(blocks)
+    invariant if is_exact {
+      every each_block in blocks { is_indivisible(each_block, sorted) }
+    }
 
     var block = ties_from(sorted, done)
     while blocks.last() is some(previous) and previous.probability >= block.probability {
       invariant describes(block, sorted) and covers(blocks, block.start) and is_rising(blocks)
       invariant every each_block in blocks { describes(each_block, sorted) }
+      invariant if is_exact { is_indivisible(block, sorted) }
+      invariant if is_exact {
+        every each_block in blocks { is_indivisible(each_block, sorted) }
+      }
 
+      proof if is_exact { joining_is_indivisible(previous, block, sorted) }
       block = previous.joined(block)
       _ = blocks.pop()
     }
@@ -108,6 +149,7 @@ fn ties_from(sorted: [Example], start: Size) -> Block {
   proved require is_sorted(sorted)
 
   claim result.start == start and describes(result, sorted)
+  claim is_indivisible(result, sorted)
 
   margin = sorted[start].margin
   var end = start + 1
