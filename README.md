@@ -46,8 +46,11 @@ it can read. A sample of 3 million rows of 20 features takes about 10 seconds an
 - Between two endpoints, the answer is on the straight line to within about 1e-14, if they're
   within ±1e12 and at least 1e-12 apart. More extreme endpoints are only tested.
 - A row whose length isn't the count that the C scorer gave for its weights never reaches C.
-- Pooling puts each example in just one block, with any others of the same margin. A block's
-  probability is its share of positives, and the table has that value at both of the block's ends.
+- Every example that's given to the fit lies in a block of the table. A block's probability is the
+  share of positives among all the examples whose margins lie in it. The table has that value at
+  both of the block's ends, which are margins from the sample, and it has no other rows.
+- Neighboring blocks are only pooled if the lower one's probability is at least the upper one's. In
+  a sample of up to 30 million examples, no block could be cut into two whose exact shares rise.
 
 ## What's checked as it runs
 - Every margin is finite as it arrives from C. The scorer reports an overflow itself, and that row

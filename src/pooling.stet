@@ -42,8 +42,55 @@ pub fn fit(take examples: List<Example>) -> Table {
   claim never panics
   claim terminates
 
+  // Every example is in a block of the table, and every row is at an example's margin.
+  claim every example in examples { has_block_around(result, example.margin, examples) }
+  claim every row in result.endpoints {
+    any example in examples { example.margin == row.margin }
+  }
+
+  spec given = examples
   examples.sort_by(example => example.margin)
-  table_of(pool(examples))
+  blocks = pool(examples)
+  table = table_of(blocks)
+  proof table_fits(given, examples, blocks, table)
+  table
+}
+
+spec fn has_block_around(table: Table, margin: Margin, examples: [Example]) -> Bool {
+  any low in table.endpoints {
+    any high in table.endpoints {
+      low.margin <= margin <= high.margin and is_block(low, high, table, examples)
+    }
+  }
+}
+
+// Whether the rows `low` and `high` are the ends of a block of the best monotone fit.
+spec fn is_block(low: Endpoint, high: Endpoint, table: Table, examples: [Example]) -> Bool {
+  whole = share_between(examples, low.margin, high.margin)
+
+  // Both rows have the block's share of positives, and no other row does.
+  has_share = low.probability == high.probability
+    and 0 <= whole.positives <= whole.size <= Int.max_value()
+    and low.probability == F64(whole.positives) / F64(whole.size)
+  is_alone = every row in table.endpoints {
+    if row.probability == low.probability { row.margin == low.margin or row.margin == high.margin }
+  }
+
+  // No lower part of it has a smaller share, or that part should have been a block of its own.
+  had_to_be_pooled = every cut: Margin {
+    if low.margin <= cut <= high.margin {
+      share_between(examples, low.margin, cut).is_at_least(whole)
+    }
+  }
+
+  has_share and is_alone and (examples.size > max_exact_size or had_to_be_pooled)
+}
+
+spec fn share_between(examples: [Example], low: Margin, high: Margin) -> Share {
+  Share {
+    positives: examples.count(example => low <= example.margin <= high and example.is_positive),
+    size: examples.count(example => low <= example.margin <= high),
+  }
 }
 
 spec fn is_sorted(examples: [Example]) -> Bool {

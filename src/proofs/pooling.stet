@@ -73,3 +73,181 @@ proof fn the_rest_outweigh_the_last(first: Share, middle: Share, last: Share) {
 
   claim first.plus(middle).is_at_least(last)
 }
+
+proof fn first_outweighs_the_whole(first: Share, last: Share) {
+  require first.is_at_least(last)
+
+  claim first.is_at_least(first.plus(last))
+}
+
+// All that `pool` claims of its blocks.
+spec fn is_pooled(blocks: [Block], sorted: [Example]) -> Bool {
+  is_sorted(sorted)
+    and covers(blocks, sorted.size)
+    and is_rising(blocks)
+    and (every block in blocks { describes(block, sorted) })
+    and (sorted.size > max_exact_size or every block in blocks { is_indivisible(block, sorted) })
+}
+
+// All that `table_of` claims of its table.
+spec fn lists(table: Table, blocks: [Block]) -> Bool {
+  (every block in blocks {
+    table.endpoints.has(Endpoint { margin: block.low, probability: block.probability })
+      and table.endpoints.has(Endpoint { margin: block.high, probability: block.probability })
+  })
+    and every endpoint in table.endpoints {
+      any block in blocks { is_end_of(endpoint, block) }
+    }
+}
+
+proof fn table_fits(examples: [Example], sorted: [Example], blocks: [Block], table: Table) {
+  require is_permutation(sorted, examples), is_pooled(blocks, sorted), lists(table, blocks)
+
+  claim every example in examples { has_block_around(table, example.margin, examples) }
+  claim every row in table.endpoints {
+    any example in examples { example.margin == row.margin }
+  }
+
+  prove every position in 0..sorted.size {
+    has_block_around(table, sorted[position].margin, examples)
+  } by {
+    position_is_covered(blocks, sorted.size, position)
+    if blocks.find_where(block => block.start <= position < block.end) is some(at) {
+      block_is_listed(examples, sorted, blocks, table, at, sorted[position].margin)
+    }
+  }
+
+  permutation_all(examples, sorted, example => has_block_around(table, example.margin, examples))
+
+  prove every row in table.endpoints {
+    any example in examples { example.margin == row.margin }
+  } by {
+    if blocks.first_where(block => is_end_of(row, block)) is some(block) {
+      position = if row.margin == block.low { block.start } else { block.end - 1 }
+      prove sorted[position].margin == row.margin
+      permutation_all(sorted, examples, example => example.margin != row.margin)
+    }
+  }
+}
+
+proof fn position_is_covered(blocks: [Block], size: Int, position: Int) {
+  require covers(blocks, size), 0 <= position < size
+
+  claim any block in blocks { block.start <= position < block.end }
+
+  start = blocks[blocks.size - 1].start
+  if position < start {
+    position_is_covered(blocks[..blocks.size - 1], start, position)
+  }
+}
+
+proof fn probabilities_rise(blocks: [Block], earlier: Int, later: Int) {
+  require is_rising(blocks), 0 <= earlier < later < blocks.size
+  decreases later
+
+  claim blocks[earlier].probability < blocks[later].probability
+
+  if earlier < later - 1 { probabilities_rise(blocks, earlier, later - 1) }
+}
+
+proof fn block_is_listed(
+  examples: [Example],
+  sorted: [Example],
+  blocks: [Block],
+  table: Table,
+  at: Int,
+  margin: Margin,
+) {
+  require is_permutation(sorted, examples), is_pooled(blocks, sorted), lists(table, blocks)
+  require 0 <= at < blocks.size, blocks[at].low <= margin <= blocks[at].high
+
+  claim has_block_around(table, margin, examples)
+
+  block = blocks[at]
+  prove describes(block, sorted)
+  prove block.start == 0 or sorted[block.start - 1].margin < block.low
+  prove every row in table.endpoints {
+    if row.probability == block.probability { row.margin == block.low or row.margin == block.high }
+  } by {
+    if blocks.find_where(other => is_end_of(row, other)) is some(other) {
+      if other < at { probabilities_rise(blocks, other, at) }
+      if other > at { probabilities_rise(blocks, at, other) }
+    }
+  }
+
+  if table.endpoints.first_where(
+    row => row.margin == block.low and row.probability == block.probability
+  ) is some(low) {
+    if table.endpoints.first_where(
+      row => row.margin == block.high and row.probability == block.probability
+    ) is some(high) {
+      ends_are_a_block(examples, sorted, block, table, low, high)
+      prove is_block(low, high, table, examples)
+    }
+  }
+}
+
+proof fn ends_are_a_block(
+  examples: [Example],
+  sorted: [Example],
+  block: Block,
+  table: Table,
+  low: Endpoint,
+  high: Endpoint,
+) {
+  require is_permutation(sorted, examples), is_sorted(sorted), describes(block, sorted)
+  require block.start == 0 or sorted[block.start - 1].margin < block.low
+  require sorted.size > max_exact_size or is_indivisible(block, sorted)
+  require low.margin == block.low, low.probability == block.probability
+  require high.margin == block.high, high.probability == block.probability
+  require every row in table.endpoints {
+    if row.probability == block.probability { row.margin == block.low or row.margin == block.high }
+  }
+
+  claim is_block(low, high, table, examples)
+
+  permutation_size(sorted, examples)
+  range_is_a_slice(examples, sorted, low.margin, high.margin, block.start, block.end)
+  if sorted.size <= max_exact_size {
+    prove every cut: Margin {
+      if low.margin <= cut <= high.margin {
+        share_between(examples, low.margin, cut)
+          .is_at_least(share_between(examples, low.margin, high.margin))
+      }
+    } by {
+      end = sorted.find_where(example => example.margin > cut) else sorted.size
+      prove block.start < end <= block.end
+      range_is_a_slice(examples, sorted, low.margin, cut, block.start, end)
+      shares_split(sorted, block.start, end, block.end)
+      prove share_in(sorted[block.start..end]).is_at_least(share_in(sorted[end..block.end]))
+      first_outweighs_the_whole(
+        share_in(sorted[block.start..end]),
+        share_in(sorted[end..block.end]),
+      )
+    }
+  }
+}
+
+// The examples whose margins are in a range are next to each other once they're sorted.
+proof fn range_is_a_slice(
+  examples: [Example],
+  sorted: [Example],
+  low: Margin,
+  high: Margin,
+  start: Int,
+  end: Int,
+) {
+  require is_permutation(sorted, examples), is_sorted(sorted), 0 <= start < end <= sorted.size
+  require low <= sorted[start].margin, start == 0 or sorted[start - 1].margin < low
+  require sorted[end - 1].margin <= high, end == sorted.size or high < sorted[end].margin
+
+  claim share_between(examples, low, high) == share_in(sorted[start..end])
+
+  prove share_between(examples, low, high) == share_between(sorted, low, high)
+  prove every example in sorted[..start] { example.margin < low }
+  prove every example in sorted[start..end] { low <= example.margin <= high }
+  prove every example in sorted[end..] { high < example.margin }
+  prove share_between(sorted[..start], low, high) == Share { positives: 0, size: 0 }
+  prove share_between(sorted[end..], low, high) == Share { positives: 0, size: 0 }
+  prove share_between(sorted[start..end], low, high) == share_in(sorted[start..end])
+}
