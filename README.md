@@ -49,6 +49,7 @@ it can read. A sample of 3 million rows of 20 features takes about 10 seconds an
 - Every example that's given to the fit lies in a block of the table. A block's probability is the
   share of positives among all the examples whose margins lie in it. The table has that value at
   both of the block's ends, which are margins from the sample, and it has no other rows.
+- Of the sample's examples that the table gives some probability, just that share are positive.
 - Neighboring blocks are only pooled if the lower one's probability is at least the upper one's. In
   a sample of up to 30 million examples, no block could be cut into two whose exact shares rise.
 

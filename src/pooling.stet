@@ -56,6 +56,30 @@ pub fn fit(take examples: List<Example>) -> Table {
   table
 }
 
+// The table doesn't mislead: of the examples that get a probability, just that share are positive.
+pub proof fn fit_is_calibrated(examples: List<Example>, example: Example) {
+  require examples.has(example)
+
+  claim if fit(examples) returns table { is_calibrated_at(table, example.margin, examples) }
+
+  if fit(examples) returns table { blocks_are_calibrated(table, example.margin, examples) }
+}
+
+spec fn is_calibrated_at(table: Table, margin: Margin, examples: [Example]) -> Bool {
+  probability = table.calibrate(margin)
+  is_share(probability, Share {
+    positives: examples.count(
+      other => table.calibrate(other.margin) == probability and other.is_positive
+    ),
+    size: examples.count(other => table.calibrate(other.margin) == probability),
+  })
+}
+
+spec fn is_share(probability: F64, share: Share) -> Bool {
+  0 <= share.positives <= share.size <= Int.max_value()
+    and probability == F64(share.positives) / F64(share.size)
+}
+
 spec fn has_block_around(table: Table, margin: Margin, examples: [Example]) -> Bool {
   any low in table.endpoints {
     any high in table.endpoints {
@@ -69,9 +93,7 @@ spec fn is_block(low: Endpoint, high: Endpoint, table: Table, examples: [Example
   whole = share_between(examples, low.margin, high.margin)
 
   // Both rows have the block's share of positives, and no other row does.
-  has_share = low.probability == high.probability
-    and 0 <= whole.positives <= whole.size <= Int.max_value()
-    and low.probability == F64(whole.positives) / F64(whole.size)
+  has_share = low.probability == high.probability and is_share(low.probability, whole)
   is_alone = every row in table.endpoints {
     if row.probability == low.probability { row.margin == low.margin or row.margin == high.margin }
   }

@@ -251,3 +251,35 @@ proof fn range_is_a_slice(
   prove share_between(sorted[end..], low, high) == Share { positives: 0, size: 0 }
   prove share_between(sorted[start..end], low, high) == share_in(sorted[start..end])
 }
+
+proof fn blocks_are_calibrated(table: Table, margin: Margin, examples: [Example]) {
+  require has_block_around(table, margin, examples)
+  require every example in examples { has_block_around(table, example.margin, examples) }
+
+  claim is_calibrated_at(table, margin, examples)
+
+  prove every low in table.endpoints {
+    every high in table.endpoints {
+      if low.margin <= margin <= high.margin and is_block(low, high, table, examples) {
+        is_calibrated_at(table, margin, examples)
+      }
+    }
+  } by {
+    probability = table.calibrate(margin)
+    prove probability == low.probability
+    prove every other in examples {
+      (table.calibrate(other.margin) == probability) == (low.margin <= other.margin <= high.margin)
+    }
+
+    count_same(
+      examples,
+      other => table.calibrate(other.margin) == probability,
+      other => low.margin <= other.margin <= high.margin,
+    )
+    count_same(
+      examples,
+      other => table.calibrate(other.margin) == probability and other.is_positive,
+      other => low.margin <= other.margin <= high.margin and other.is_positive,
+    )
+  }
+}
