@@ -52,6 +52,12 @@ it can read. A sample of 3 million rows of 20 features takes about 10 seconds an
 - Of the sample's examples that the table gives some probability, just that share are positive.
 - Neighboring blocks are only pooled if the lower one's probability is at least the upper one's. In
   a sample of up to 30 million examples, no block could be cut into two whose exact shares rise.
+- Each row that's parsed from the sample reaches the fit, with its label and the margin that C gave
+  for its features. Nothing is saved or printed until all of them have been fitted.
+- `fit` makes one save, and only after the system has said that `--out` is neither of its inputs.
+  Nothing else in the Stet code writes to a file.
+- If `apply` succeeds, it has printed just one line for each margin that it parsed, in order, with
+  that margin's probability. It prints nothing until it has read all its input.
 
 ## What's checked as it runs
 - Every margin is finite as it arrives from C. The scorer reports an overflow itself, and that row

@@ -13,6 +13,10 @@ import ./table_file
 // Every row that goes to C has had its length checked.
 claim never uses OldScorer.score except [Scorer.margin]
 
+// The only thing that's ever written to a file is the table of a fit.
+claim never uses files except [files.read, io.save_or_print]
+claim never uses io.save_or_print except [fit]
+
 // Turns an old linear scorer's margins into probabilities.
 type Command =
   | fit(Fit)      // score a labeled sample, and write a calibration table
@@ -50,7 +54,26 @@ fn each_line(take input: io.Reader, name: Str, handle: fn([u8]) fails Problem) {
   })
 }
 
+spec fn labels_read() -> [Bool] {
+  rows.parse_labeled.calls.flat_map(call => {
+    if call.result is some(some(row)) { [row.is_positive] } else { [] }
+  })
+}
+
 fn score_sample(scorer: Scorer, file: cli.File) -> List<Example> {
+  // Each row that's read becomes one example, with its own label and the margin of its features.
+  // A row that's refused ends the run.
+  claim if succeeds { rows.parse_labeled never failed }
+  claim if succeeds { result.map(example => example.is_positive) == labels_read() }
+  claim if succeeds {
+    result.size == Scorer.margin.calls.size
+      and every at, call in Scorer.margin.calls { call.result == some(result[at].margin) }
+  }
+
+  claim before Scorer.margin(_, features) {
+    last rows.parse_labeled returned some(row) and identical(features, row.features)
+  }
+
   var examples = List<Example>()
   each_line(io.reader(file.path()), file.text(), line => {
     row = rows.parse_labeled(line) else return
@@ -66,7 +89,34 @@ fn refuse_to_overwrite(input: cli.File, out: cli.File) {
   }
 }
 
+spec fn was_found_distinct(input: Path, out: Path) -> Bool {
+  any io.is_same_file(first, second) returned false {
+    identical(first, input) and identical(second, out)
+  }
+}
+
 fn fit(options: Fit) {
+  // The table is saved once, and never over an input.
+  claim io.save_or_print.calls.size <= 1
+  claim before io.save_or_print(target, _) {
+    if target is some(out) {
+      was_found_distinct(options.weights.path(), out)
+        and was_found_distinct(options.sample.path(), out)
+    }
+  }
+
+  // Nothing is saved or printed until all that was scored has been fitted and formatted.
+  claim before pooling.fit(sample) {
+    last score_sample returned scored and identical(sample, scored)
+  }
+
+  claim before table_file.format(table) {
+    last pooling.fit returned fitted and identical(table, fitted)
+  }
+
+  claim before io.save_or_print(_, _) { table_file.format returned _ }
+  claim if succeeds { io.save_or_print returned _ }
+
   if options.out is some(out) {
     refuse_to_overwrite(options.weights, out)
     refuse_to_overwrite(options.sample, out)
@@ -94,6 +144,11 @@ fn read_table(file: cli.File) -> Table {
 }
 
 fn read_margins(file: cli.File?) -> List<Margin> {
+  // Each line that's read gives one margin, in order.
+  claim if succeeds {
+    result.map(margin => some(margin)) == rows.parse_margin.calls.map(call => call.result)
+  }
+
   var margins = List<Margin>()
   each_line(io.reader_or_stdin(file?.path()), file?.text() else "standard input", line => {
     margins.push(rows.parse_margin(line))
@@ -102,10 +157,27 @@ fn read_margins(file: cli.File?) -> List<Margin> {
   margins
 }
 
+spec fn answers(table: Table, margins: [Margin]) -> [u8] {
+  margins.flat_map(margin => "{table.calibrate(margin)}\n".bytes)
+}
+
 // Every margin is read first, so that a bad line can't leave half an answer behind.
 fn apply(options: Apply) {
+  claim before io.with_stdout(_) { read_table returned _ and read_margins returned _ }
+  claim if succeeds {
+    any read_table returned table {
+      any read_margins returned margins { io.printed() == answers(table, margins) }
+    }
+  }
+
   table = read_table(options.table)
   margins = read_margins(options.margins)
+  print_answers(table, margins)
+}
+
+fn print_answers(table: Table, margins: [Margin]) {
+  claim if succeeds { io.printed() == answers(table, margins) }
+
   io.with_stdout(add => {
     for margin in margins { add("{table.calibrate(margin)}\n") }
   })

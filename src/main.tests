@@ -62,6 +62,14 @@ test "a fit that's refused leaves the old table alone" with scenarios {
   })
 }
 
+test "a fit that's refused prints no part of a table" with scenarios {
+  with_tool(() => {
+    write_file("sample.csv", "{sample_text}1,x,0\n")
+    expect run_command("{fit_command} sample.csv")
+      == refusal("sample.csv: line 6: column 2 isn't a finite number")
+  })
+}
+
 test "whatever fails, the saved table is the old one or the new one" with scenarios {
   with_tool(() => {
     write_file("sample.csv", "0,1,1\n1,2,2\n")

@@ -32,6 +32,22 @@ expect_exit 1 "$PROGRAM" fit --weights weights.txt --out link sample.csv
 expect_text err 'weights.txt: the table would overwrite this input'
 expect_text weights.txt 'bias 0.5'
 
+# The sample is safe under any of its names.
+cp sample.csv original.csv
+ln sample.csv hard_link
+expect_exit 1 "$PROGRAM" fit --weights weights.txt --out hard_link sample.csv
+expect_text err 'sample.csv: the table would overwrite this input'
+expect_exit 1 "$PROGRAM" fit --weights weights.txt --out sample.csv /dev/stdin < sample.csv
+expect_text err '/dev/stdin: the table would overwrite this input'
+diff original.csv sample.csv
+
+# Every input but the weights may be a pipe.
+cat sample.csv | "$PROGRAM" fit --weights weights.txt /dev/stdin |
+  "$PROGRAM" apply --table /dev/stdin margins > out
+printf '%s\n' 0 0.25 0.75 1 | diff - out
+cat margins | "$PROGRAM" apply --table table.csv > out
+printf '%s\n' 0 0.25 0.75 1 | diff - out
+
 expect_exit 1 "$PROGRAM" fit --weights missing sample.csv
 expect_text err 'missing: No such file or directory'
 
