@@ -20,6 +20,8 @@
 ## Other rules
 - One bad line refuses the whole run, with its file and line number. Nothing is printed or saved.
 - Blank lines are skipped, except among margins, where line N of the output answers line N.
+- A margin starts as the bias, and each weight times its feature is added in the file's order. Each
+  product and each sum is rounded to a 64-bit float.
 - A row is refused if its sum overflows at any point, even if later terms would have canceled that.
 - Neighboring blocks with the same probability are pooled too. A block whose examples all have one
   margin gets one line in the table.

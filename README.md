@@ -64,6 +64,7 @@ it can read. A sample of 3 million rows of 20 features takes about 10 seconds an
   is refused. If it did return a margin that isn't finite, the program would stop with a panic.
 
 ## What's only tested
-- All of the C code, and reading and writing the files, including that a table reads back exactly.
+- All of the C code. Its margins are compared, to the last bit, with a plain sum in Stet.
+- Reading and writing the files, including that a table reads back exactly.
 - That the fit is the best monotone one, by comparing it with a formula that does no pooling.
 - That a failed fit leaves the old table whole, and that `--out` can't overwrite an input.

@@ -27,6 +27,13 @@ printf '%s\n' -7 -0.5 2 9 > margins
 expect_exit 0 "$PROGRAM" apply --table table.csv margins
 printf '%s\n' 0 0.25 0.75 1 | diff - out
 
+# The built scorer rounds as the tested one does. In another order, or with a fused multiply and
+# add, the first two margins wouldn't both be 0. The third needs every digit of a double.
+printf '%s\n' 'bias -1' 0.1 1 1 > inexact.txt
+printf '%s\n' 0,10,0,0 0,13,1e16,-1e16 1,0,1.1,0 > inexact.csv
+expect_exit 0 "$PROGRAM" fit --weights inexact.txt inexact.csv
+printf '%s\n' margin,probability 0,0 0.10000000000000009,1 | diff - out
+
 ln -s weights.txt link
 expect_exit 1 "$PROGRAM" fit --weights weights.txt --out link sample.csv
 expect_text err 'weights.txt: the table would overwrite this input'

@@ -1,0 +1,5 @@
+# margin = 1 + a + b + c
+bias 1
+1
+1
+1

@@ -1,0 +1,3 @@
+# margin = -1 + 0.1a
+bias -1
+0.1
