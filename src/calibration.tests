@@ -1,7 +1,11 @@
 fn table_of(rows: [(F64, F64)]) -> Table {
   endpoints = rows.map(((margin, probability)) => Endpoint { margin, probability })
   var table = Table.new(endpoints[0])
-  for endpoint in endpoints[1..] { table.push(endpoint) }
+  for endpoint in endpoints[1..] {
+    if not table.last().may_precede(endpoint) { panic("the rows are in order") }
+    table.push(endpoint)
+  }
+
   table
 }
 
@@ -41,6 +45,22 @@ test "endpoints whose distance overflows are interpolated" {
 test "endpoints that are as close as can be are interpolated" {
   tiny = F64.from_bits(1)
   expect table_of([(0.0, 0.0), (4.0 * tiny, 1.0)]).calibrate(tiny) == 0.25
+}
+
+// The claim about the line leaves out extreme endpoints. Scaling these margins is exact, even at
+// the lowest power, and at the highest the distance between them can overflow.
+test "the answer is on the line at every scale" (steps: [i16; 3], probabilities: [Probability; 2]) {
+  [low, middle, high] = steps.sorted().map(step => F64(step)) else panic("there are three")
+  [bottom, top] = probabilities.sorted() else panic("there are two")
+  if low == high { return }
+  expected = (bottom * (high - middle) + top * (middle - low)) / (high - low)
+
+  var scale = F64.from_bits(1)
+  while (low * scale).is_finite() and (high * scale).is_finite() {
+    table = table_of([(low * scale, bottom), (high * scale, top)])
+    expect table.calibrate(middle * scale).is_near(expected, 1e-15)
+    scale *= 2.0
+  }
 }
 
 test "rounding doesn't carry a margin past the next endpoint's value" {

@@ -35,6 +35,30 @@ test "fit prints a table, or saves it" with scenarios {
   })
 }
 
+type Step = Int where -4 <= it <= 4  // There are few, so that margins often tie.
+type SmallSample = List<(Bool, Step)> where 1 <= it.size <= 12
+
+test "apply gives a fit's examples their own share of positives" (sample: SmallSample)
+    with scenarios {
+  with_tool(() => {
+    rows_text = sample.map(((label, step)) => "{Int(label)},0,{F64(step) / 3.0}\n").join("")
+    expect fit_sample(rows_text) == CommandResult {}
+
+    margins = sample.map(((_, step)) => "{0.5 - F64(step) / 3.0}\n").join("")
+    printed = run_command("apply --table table.csv", input: margins).stdout
+    lines = printed.lines()
+    expect lines.size == sample.size
+    for line in lines {
+      var alike = List<Bool>()
+      for at, (label, _) in sample {
+        if lines[at] == line { alike.push(label) }
+      }
+
+      expect line.to_float() == F64(alike.count(label => label)) / F64(alike.size)
+    }
+  })
+}
+
 test "fit refuses a bad row, and says which" with scenarios {
   with_tool(() => {
     expect fit_sample("1,2,3\n\n0,2\n")
@@ -113,6 +137,24 @@ test "apply refuses a table that's missing, empty or out of order" with scenario
     write_file("t", "{table_text}4,0.9\n")
     expect run_command("apply --table t")
       == refusal("t: line 6: the probability is below the one before it")
+  })
+}
+
+fn apply_table(text: Str) -> CommandResult {
+  write_file("t", text)
+  run_command("apply --table t", input: "0\n")
+}
+
+test "apply says what's wrong with a table that was edited by hand" with scenarios {
+  with_tool(() => {
+    expect apply_table("1,0.5\n")
+      == refusal("t: line 1: a table begins with the line margin,probability")
+    expect apply_table("{table_text}4\n")
+      == refusal("t: line 6: expected a margin and a probability")
+    expect apply_table("{table_text}4,1.0000000000000002\n")
+      == refusal("t: line 6: the probability isn't between 0 and 1")
+    expect apply_table("{table_text}3,1\n")
+      == refusal("t: line 6: the margin isn't above the one before it")
   })
 }
 
