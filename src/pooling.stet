@@ -191,8 +191,12 @@ fn pool(sorted: [Example]) -> List<Block> {
       every each_block in blocks { is_indivisible(each_block, sorted) }
     }
 
+    // Without this, the proof that the loop ends depends on a guess that isn't always found.
+    decreases sorted.size - done
+
     var block = ties_from(sorted, done)
     while blocks.last() is some(previous) and previous.probability >= block.probability {
+      invariant done < block.end
       invariant describes(block, sorted) and covers(blocks, block.start) and is_rising(blocks)
       invariant every each_block in blocks { describes(each_block, sorted) }
       invariant if is_exact { is_indivisible(block, sorted) }
