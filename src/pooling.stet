@@ -88,7 +88,7 @@ spec fn has_block_around(table: Table, margin: Margin, examples: [Example]) -> B
   }
 }
 
-// Whether the rows `low` and `high` are the ends of a block of the best monotone fit.
+// Whether the rows `low` and `high` are the two ends of a block that's true to the sample.
 spec fn is_block(low: Endpoint, high: Endpoint, table: Table, examples: [Example]) -> Bool {
   whole = share_between(examples, low.margin, high.margin)
 

@@ -32,6 +32,7 @@ proof fn fraction_keeps_order(low: Margin, high: Margin, lower: Margin, higher: 
   claim fraction_between(low, high, lower) <= fraction_between(low, high, higher)
 }
 
+// Margins whose distance overflows can be halved, and then it doesn't.
 proof fn halves_are_apart(low: Margin, high: Margin) {
   require low < high, not (high - low).is_finite()
 

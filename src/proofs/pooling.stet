@@ -12,6 +12,7 @@ proof fn shares_compare_exactly(part: Size, whole: Size, other_part: Size, other
   prove F64(part * other_whole - other_part * whole) > -1.0
 }
 
+// A cut is at the seam, where the two blocks violate order or tie, or else it's inside one of them.
 proof fn joining_is_indivisible(lower: Block, upper: Block, sorted: [Example]) {
   require sorted.size <= max_exact_size, lower.end == upper.start
   require describes(lower, sorted), is_indivisible(lower, sorted)
@@ -28,8 +29,6 @@ proof fn joining_is_indivisible(lower: Block, upper: Block, sorted: [Example]) {
     }
   } by {
     if cut < seam {
-      shares_split(sorted, start, cut, seam)
-      shares_split(sorted, cut, seam, end)
       first_outweighs_the_rest(
         share_in(sorted[start..cut]),
         share_in(sorted[cut..seam]),
@@ -38,7 +37,6 @@ proof fn joining_is_indivisible(lower: Block, upper: Block, sorted: [Example]) {
     }
 
     if cut > seam {
-      shares_split(sorted, start, seam, cut)
       shares_split(sorted, seam, cut, end)
       the_rest_outweigh_the_last(
         share_in(sorted[start..seam]),
@@ -100,6 +98,7 @@ spec fn lists(table: Table, blocks: [Block]) -> Bool {
     }
 }
 
+// Restates the claims of `pool` and `table_of` in terms of the unsorted sample and the table.
 proof fn table_fits(examples: [Example], sorted: [Example], blocks: [Block], table: Table) {
   require is_permutation(sorted, examples), is_pooled(blocks, sorted), lists(table, blocks)
 
@@ -117,15 +116,12 @@ proof fn table_fits(examples: [Example], sorted: [Example], blocks: [Block], tab
     }
   }
 
-  permutation_all(examples, sorted, example => has_block_around(table, example.margin, examples))
-
   prove every row in table.endpoints {
     any example in examples { example.margin == row.margin }
   } by {
     if blocks.first_where(block => is_end_of(row, block)) is some(block) {
       position = if row.margin == block.low { block.start } else { block.end - 1 }
       prove sorted[position].margin == row.margin
-      permutation_all(sorted, examples, example => example.margin != row.margin)
     }
   }
 }
@@ -182,7 +178,6 @@ proof fn block_is_listed(
       row => row.margin == block.high and row.probability == block.probability
     ) is some(high) {
       ends_are_a_block(examples, sorted, block, table, low, high)
-      prove is_block(low, high, table, examples)
     }
   }
 }
@@ -206,7 +201,6 @@ proof fn ends_are_a_block(
 
   claim is_block(low, high, table, examples)
 
-  permutation_size(sorted, examples)
   range_is_a_slice(examples, sorted, low.margin, high.margin, block.start, block.end)
   if sorted.size <= max_exact_size {
     prove every cut: Margin {
@@ -216,10 +210,8 @@ proof fn ends_are_a_block(
       }
     } by {
       end = sorted.find_where(example => example.margin > cut) else sorted.size
-      prove block.start < end <= block.end
       range_is_a_slice(examples, sorted, low.margin, cut, block.start, end)
       shares_split(sorted, block.start, end, block.end)
-      prove share_in(sorted[block.start..end]).is_at_least(share_in(sorted[end..block.end]))
       first_outweighs_the_whole(
         share_in(sorted[block.start..end]),
         share_in(sorted[end..block.end]),
@@ -244,14 +236,14 @@ proof fn range_is_a_slice(
   claim share_between(examples, low, high) == share_in(sorted[start..end])
 
   prove share_between(examples, low, high) == share_between(sorted, low, high)
-  prove every example in sorted[..start] { example.margin < low }
   prove every example in sorted[start..end] { low <= example.margin <= high }
-  prove every example in sorted[end..] { high < example.margin }
   prove share_between(sorted[..start], low, high) == Share { positives: 0, size: 0 }
   prove share_between(sorted[end..], low, high) == Share { positives: 0, size: 0 }
   prove share_between(sorted[start..end], low, high) == share_in(sorted[start..end])
 }
 
+// No two blocks have the same probability, so the examples that get one are just those of its
+// block.
 proof fn blocks_are_calibrated(table: Table, margin: Margin, examples: [Example]) {
   require has_block_around(table, margin, examples)
   require every example in examples { has_block_around(table, example.margin, examples) }
@@ -275,11 +267,6 @@ proof fn blocks_are_calibrated(table: Table, margin: Margin, examples: [Example]
       examples,
       other => table.calibrate(other.margin) == probability,
       other => low.margin <= other.margin <= high.margin,
-    )
-    count_same(
-      examples,
-      other => table.calibrate(other.margin) == probability and other.is_positive,
-      other => low.margin <= other.margin <= high.margin and other.is_positive,
     )
   }
 }
