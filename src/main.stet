@@ -71,7 +71,9 @@ fn score_sample(scorer: Scorer, file: cli.File) -> List<Example> {
   }
 
   claim before Scorer.margin(_, features) {
-    last rows.parse_labeled returned some(row) and identical(features, row.features)
+    last rows.parse_labeled returned some(row)
+      and identical(features, row.features)
+      and Scorer.margin.calls.size == labels_read().size - 1
   }
 
   var examples = List<Example>()
@@ -114,6 +116,7 @@ fn fit(options: Fit) {
     last pooling.fit returned fitted and identical(table, fitted)
   }
 
+  claim never uses Stdout except [io.save_or_print]
   claim before io.save_or_print(_, _) { table_file.format returned _ }
   claim if succeeds { io.save_or_print returned _ }
 
@@ -163,6 +166,7 @@ spec fn answers(table: Table, margins: [Margin]) -> [u8] {
 
 // Every margin is read first, so that a bad line can't leave half an answer behind.
 fn apply(options: Apply) {
+  claim never uses Stdout except [io.with_stdout]
   claim before io.with_stdout(_) { read_table returned _ and read_margins returned _ }
   claim if succeeds {
     any read_table returned table {
