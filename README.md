@@ -37,34 +37,46 @@ The scorer is in legacy/. It runs in a sandbox, where the weights are the only f
 it can read. A sample of 3 million rows of 20 features takes about 10 seconds and 60 MB.
 
 ## What's proved
+**Calibrating**
 - A table's margins rise and its probabilities never fall, whether it was fitted or read from a file.
-- Fitting and calibrating always finish without a panic, and every probability that they work out
-  is from 0 to 1.
+- Every finite margin gets an answer, without a panic, and that's from 0 to 1.
 - Of any two margins, the higher never gets the lower probability, even by a rounding error.
 - A margin at or beyond either end of the table gets that end's value.
 - A margin at an endpoint gets its value, and one between two endpoints stays between their values.
 - Between two endpoints, the answer is on the straight line to within about 1e-14, if they're
   within ±1e12 and at least 1e-12 apart. More extreme endpoints are only tested.
-- A row whose length isn't the count that the C scorer gave for its weights never reaches C.
-- Every example that's given to the fit lies in a block of the table. A block's probability is the
-  share of positives among all the examples whose margins lie in it. The table has that value at
-  both of the block's ends, which are margins from the sample, and it has no other rows.
+
+**Fitting**
+- Once it's scored, any sample of one example or more gets a table, unless memory runs out. Every
+  probability in it is from 0 to 1.
+- Every example lies in a block of the table. A block's probability is the share of positives among
+  all the examples whose margins lie in it. The table has that value at both of the block's ends,
+  which are margins from the sample, and it has no other rows.
 - Of the sample's examples that the table gives some probability, just that share are positive.
-- Neighboring blocks are only pooled if the lower one's probability is at least the upper one's. In
-  a sample of up to 30 million examples, no block could be cut into two whose exact shares rise.
+- Two blocks are only pooled if the lower one's probability is at least the upper one's, and no two
+  blocks of the table have the same probability.
+- No block could be cut, between two margins, into parts whose exact shares rise. This is proved for
+  up to 30 million examples. In a far larger sample, shares that round to one float count as a tie.
+
+**The commands.** These proofs start at the parsed lines, so they rely on the reading being right.
+- A row whose length isn't the count that the C scorer gave for its weights never reaches C.
 - Each row that's parsed from the sample reaches the fit, with its label and the margin that C gave
-  for its features. Nothing is saved or printed until all of them have been fitted.
-- `fit` makes one save, and only after the system has said that `--out` is neither of its inputs.
-  Nothing else in the Stet code writes to a file.
-- If `apply` succeeds, it has printed just one line for each margin that it parsed, in order, with
-  that margin's probability. It prints nothing until it has read all its input.
+  for its features. No table is saved or printed until all of them have been fitted.
+- `fit` saves at most once, and only after the system has said that `--out` is neither of its
+  inputs. Nothing else in the Stet code writes to a file. The saved text is only tested.
+- `apply` prints no answer until it has read all its input. If it succeeds, it has printed just one
+  line for each margin that it parsed, in order, with that margin's probability.
 
 ## What's checked as it runs
 - Every margin is finite as it arrives from C. The scorer reports an overflow itself, and that row
   is refused. If it did return a margin that isn't finite, the program would stop with a panic.
+- A table that's read from a file is refused if it's out of order, or a probability in it isn't from
+  0 to 1.
 
 ## What's only tested
-- All of the C code. Its margins are compared, to the last bit, with a plain sum in Stet.
+- All of the C code. Its margins are compared, to the last bit, with a plain sum in Stet, and a sum
+  that overflows on the way is refused.
 - Reading and writing the files, including that a table reads back exactly.
 - That the fit is the best monotone one, by comparing it with a formula that does no pooling.
-- That a failed fit leaves the old table whole, and that `--out` can't overwrite an input.
+- That a save which fails or is killed leaves the old table or the new one, whole.
+- That the system knows an input by its other names, such as a link, when `--out` is one of those.
