@@ -48,6 +48,25 @@ expect_exit 1 "$PROGRAM" fit --weights weights.txt --out sample.csv /dev/stdin <
 expect_text err '/dev/stdin: the table would overwrite this input'
 diff original.csv sample.csv
 
+# Runs the command $2 with its standard output sent to $1, which is one of its inputs.
+expect_input_kept() {
+  for redirect in '>>' '1<>'; do
+    cp "$1" before
+    code=0
+    sh -c "\"\$PROGRAM\" $2 $redirect $1" 2> err || code=$?
+    cmp before "$1" || { echo "$2 $redirect $1: the input was changed"; exit 1; }
+    [ "$code" = 1 ] || { echo "$2 $redirect $1: expected exit code 1, but got $code"; exit 1; }
+    expect_text err 'would overwrite this input'
+  done
+}
+
+expect_input_kept sample.csv 'fit --weights weights.txt sample.csv'
+expect_input_kept hard_link 'fit --weights weights.txt sample.csv'
+expect_input_kept weights.txt 'fit --weights weights.txt sample.csv'
+expect_input_kept table.csv 'apply --table table.csv margins'
+expect_input_kept margins 'apply --table table.csv margins'
+expect_input_kept margins 'apply --table table.csv < margins'
+
 # Every input but the weights may be a pipe.
 cat sample.csv | "$PROGRAM" fit --weights weights.txt /dev/stdin |
   "$PROGRAM" apply --table /dev/stdin margins > out
