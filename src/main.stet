@@ -13,9 +13,27 @@ import ./table_file
 // Every row that goes to C has had its length checked.
 claim never uses OldScorer.score except [Scorer.margin]
 
-// The only thing that's ever written to a file is the table of a fit.
+// Only `fit` saves a file, and apart from help, only the two commands print.
 claim never uses files except [files.read, io.save_or_print]
 claim never uses io.save_or_print except [fit]
+claim never uses Stdout except [fit, apply, cli.read, cli.report]
+
+// Apart from the weights, every input is opened in a way that `spares_every_input` sees.
+claim never uses io.stdin except [io.reader_or_stdin]
+claim never uses Stdin except [io.reader_or_stdin, io.Reader.each_line]
+
+claim never uses files.read except [
+  io.reader,
+  io.reader_or_stdin,
+  io.Reader.each_line,
+  io.is_same_file,
+  io.stat,
+  io.save_or_print,
+  OldScorer,
+]
+
+const standard_input: Path = "/dev/stdin"
+const standard_output: Path = "/dev/stdout"
 
 // Turns an old linear scorer's margins into probabilities.
 type Command =
@@ -91,20 +109,30 @@ fn refuse_to_overwrite(input: cli.File, out: cli.File) {
   }
 }
 
-spec fn was_found_distinct(input: Path, out: Path) -> Bool {
-  any io.is_same_file(first, second) returned false {
+// Whether the system has said that writing to `out` changes no input that has been opened.
+spec fn spares_every_input(out: Path) -> Bool {
+  (every io.reader(input) returned _ { spares(input, out) })
+    and every io.reader_or_stdin(input) returned _ { spares(input else standard_input, out) }
+}
+
+spec fn spares(input: Path, out: Path) -> Bool {
+  is_distinct = any io.is_same_file(first, second) returned false {
     identical(first, input) and identical(second, out)
   }
+
+  stores_nothing = any io.stat(path) returned some(stat) {
+    identical(path, out) and stat.kind is :char_device | :socket
+  }
+
+  is_distinct or stores_nothing
 }
 
 fn fit(options: Fit) {
-  // The table is saved once, and never over an input.
+  // The table is saved or printed once, and never into an input.
   claim io.save_or_print.calls.size <= 1
   claim before io.save_or_print(target, _) {
-    if target is some(out) {
-      was_found_distinct(options.weights.path(), out)
-        and was_found_distinct(options.sample.path(), out)
-    }
+    out = target else standard_output
+    spares(options.weights.path(), out) and spares_every_input(out)
   }
 
   // Nothing is saved or printed until all that was scored has been fitted and formatted.
@@ -167,6 +195,7 @@ spec fn answers(table: Table, margins: [Margin]) -> [u8] {
 // Every margin is read first, so that a bad line can't leave half an answer behind.
 fn apply(options: Apply) {
   claim never uses Stdout except [io.with_stdout]
+  claim before io.with_stdout(_) { spares_every_input(standard_output) }
   claim before io.with_stdout(_) { read_table returned _ and read_margins returned _ }
   claim if succeeds {
     any read_table returned table {
