@@ -103,10 +103,16 @@ fn score_sample(scorer: Scorer, file: cli.File) -> List<Example> {
   examples
 }
 
-fn refuse_to_overwrite(input: cli.File, out: cli.File) {
-  if io.is_same_file(input.path(), out.path()) {
-    fail Failure { message: "{input.text()}: the table would overwrite this input" }
-  }
+fn name_of(input: cli.File?) -> Str { input?.text() else "standard input" }
+
+// With no `out`, the output is printed, and the shell may have sent that to an input, as by `>>`.
+fn refuse_to_overwrite(input: cli.File?, out: cli.File?) {
+  target = out?.path() else standard_output
+  if not io.is_same_file(input?.path() else standard_input, target) { return }
+
+  // Writing to a terminal or a socket doesn't change what's read from it.
+  if io.stat(target)?.kind is some(:char_device | :socket) { return }
+  fail Failure { message: "{name_of(input)}: the output would overwrite this input" }
 }
 
 // Whether the system has said that writing to `out` changes no input that has been opened.
@@ -148,10 +154,8 @@ fn fit(options: Fit) {
   claim before io.save_or_print(_, _) { table_file.format returned _ }
   claim if succeeds { io.save_or_print returned _ }
 
-  if options.out is some(out) {
-    refuse_to_overwrite(options.weights, out)
-    refuse_to_overwrite(options.sample, out)
-  }
+  refuse_to_overwrite(options.weights, options.out)
+  refuse_to_overwrite(options.sample, options.out)
 
   scorer = Scorer.load(grants.readable(options.weights.path())) catch e {
     fail Failure { message: "{options.weights.text()}: {e.message}" }
@@ -181,7 +185,7 @@ fn read_margins(file: cli.File?) -> List<Margin> {
   }
 
   var margins = List<Margin>()
-  each_line(io.reader_or_stdin(file?.path()), file?.text() else "standard input", line => {
+  each_line(io.reader_or_stdin(file?.path()), name_of(file), line => {
     margins.push(rows.parse_margin(line))
   })
 
@@ -202,6 +206,9 @@ fn apply(options: Apply) {
       any read_margins returned margins { io.printed() == answers(table, margins) }
     }
   }
+
+  refuse_to_overwrite(options.table, out: none)
+  refuse_to_overwrite(options.margins, out: none)
 
   table = read_table(options.table)
   margins = read_margins(options.margins)

@@ -104,7 +104,7 @@ test "whatever fails, the saved table is the old one or the new one" with scenar
 test "fit doesn't write over its sample" with scenarios {
   with_tool(() => {
     expect run_command("{fit_command} --out ./sample.csv sample.csv")
-      == refusal("sample.csv: the table would overwrite this input")
+      == refusal("sample.csv: the output would overwrite this input")
     expect read_file("sample.csv") == sample_text
   })
 }

@@ -36,16 +36,16 @@ printf '%s\n' margin,probability 0,0 0.10000000000000009,1 | diff - out
 
 ln -s weights.txt link
 expect_exit 1 "$PROGRAM" fit --weights weights.txt --out link sample.csv
-expect_text err 'weights.txt: the table would overwrite this input'
+expect_text err 'weights.txt: the output would overwrite this input'
 expect_text weights.txt 'bias 0.5'
 
 # The sample is safe under any of its names.
 cp sample.csv original.csv
 ln sample.csv hard_link
 expect_exit 1 "$PROGRAM" fit --weights weights.txt --out hard_link sample.csv
-expect_text err 'sample.csv: the table would overwrite this input'
+expect_text err 'sample.csv: the output would overwrite this input'
 expect_exit 1 "$PROGRAM" fit --weights weights.txt --out sample.csv /dev/stdin < sample.csv
-expect_text err '/dev/stdin: the table would overwrite this input'
+expect_text err '/dev/stdin: the output would overwrite this input'
 diff original.csv sample.csv
 
 # Runs the command $2 with its standard output sent to $1, which is one of its inputs.
@@ -56,7 +56,7 @@ expect_input_kept() {
     sh -c "\"\$PROGRAM\" $2 $redirect $1" 2> err || code=$?
     cmp before "$1" || { echo "$2 $redirect $1: the input was changed"; exit 1; }
     [ "$code" = 1 ] || { echo "$2 $redirect $1: expected exit code 1, but got $code"; exit 1; }
-    expect_text err 'would overwrite this input'
+    expect_text err 'the output would overwrite this input'
   done
 }
 
@@ -66,6 +66,14 @@ expect_input_kept weights.txt 'fit --weights weights.txt sample.csv'
 expect_input_kept table.csv 'apply --table table.csv margins'
 expect_input_kept margins 'apply --table table.csv margins'
 expect_input_kept margins 'apply --table table.csv < margins'
+
+# With `>`, the shell has already emptied the input. That's reported, and not taken for no margins.
+cp margins emptied
+expect_exit 1 sh -c '"$PROGRAM" apply --table table.csv emptied > emptied'
+expect_text err 'emptied: the output would overwrite this input'
+
+# A terminal may be both the input and the output. /dev/null is the same kind of device.
+expect_exit 0 sh -c '"$PROGRAM" apply --table table.csv < /dev/null > /dev/null'
 
 # Every input but the weights may be a pipe.
 cat sample.csv | "$PROGRAM" fit --weights weights.txt /dev/stdin |
