@@ -154,6 +154,12 @@ fn fit(options: Fit) {
   claim before io.save_or_print(_, _) { table_file.format returned _ }
   claim if succeeds { io.save_or_print returned _ }
 
+  // The table goes where it was asked for, and what's printed is just its text.
+  claim before io.save_or_print(target, _) { identical(target, options.out?.path()) }
+  claim if succeeds and options.out is none {
+    any table_file.format returned formatted { io.printed() == formatted.bytes }
+  }
+
   refuse_to_overwrite(options.weights, options.out)
   refuse_to_overwrite(options.sample, options.out)
 
