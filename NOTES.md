@@ -2,10 +2,19 @@
 
 ## Open questions
 - **What do the old scorer's files look like?** SPEC.md gives no formats, so README.md's are our own
-  choice. If real weights files differ, only the loader in C has to change.
+  choice. If real weights files differ, only the loader in C has to change. It refuses a byte-order
+  mark, which some Windows editors add and the other inputs may have, and it accepts hexadecimal
+  numbers, which they may not.
 - **Should a probability ever be exactly 0 or 1?** A block's probability is its plain share of
   positives, with no smoothing, so the lowest and highest blocks often are. That would make a log
   loss infinite on new data.
+- **Should `apply` notice a table that was cut short?** It can't today, so a partial copy gives wrong
+  answers with no warning: margins above the last row that's left get that row's value. `--out` never
+  leaves such a file, but `>` or a copy can. A closing line or a row count would show it, but the
+  table would no longer be plain CSV, and one written by hand would need it too.
+- **Do the weights ever come from a pipe?** They're refused, but with a message that misleads:
+  "there are no weights" for /dev/stdin, and "No such file or directory" for `<(…)` or for a name
+  that isn't UTF-8. To accept them, Stet would have to read the weights and pass C the bytes.
 
 ## What must always hold
 1. In a table, a higher margin never has a lower probability, and every probability is from 0 to 1.
@@ -15,7 +24,8 @@
 5. A row with the wrong number of features never reaches the C scorer.
 6. A block's probability is the share of positives among the examples whose margins lie in it, and
    no example is left out.
-7. A fit that fails leaves the old table alone, and no fit writes over its own inputs.
+7. A fit that fails leaves the old table alone, and no run saves or prints its output into one of its
+   own inputs.
 
 ## Other rules
 - One bad line refuses the whole run, with its file and line number. Nothing is printed or saved.
@@ -27,5 +37,9 @@
   margin gets one line in the table.
 - A sample needs at least one example. If its labels are all the same, the table is flat.
 - `apply` accepts a table that was written by hand, if its margins strictly rise and it keeps rule 1.
-- The weights have to be an ordinary file with a UTF-8 name, since the C code opens it by name in
-  its sandbox. The other inputs may be pipes.
+- The weights have to be an ordinary file with a UTF-8 name, outside /dev, /proc and /sys, since the
+  C code opens it by name in its sandbox. The other inputs may be pipes.
+- A run is refused if the shell sends its output to one of its inputs. With `>`, the shell has
+  already emptied that file by then.
+- `apply` with no margins prints nothing and succeeds, even if that's because `--table /dev/stdin`
+  used up a pipe.

@@ -24,7 +24,8 @@ together, since the C scorer is beside the program.
     1
 
 Without `--out`, `fit` prints the table. `apply` reads its margins from a file if you name one. The
-exit code is 1 if a file is bad or can't be read or written, and 2 for a wrong command line.
+exit code is 1 if a file is bad or can't be read or written, and 2 for a wrong command line, or for
+weights in a place that the sandbox refuses, such as /dev/shm.
 
 | File | What it holds |
 |-|-|
@@ -62,8 +63,11 @@ it can read. A sample of 3 million rows of 20 features takes about 10 seconds an
 - A row whose length isn't the count that the C scorer gave for its weights never reaches C.
 - Each row that's parsed from the sample reaches the fit, with its label and the margin that C gave
   for its features. No table is saved or printed until all of them have been fitted.
-- `fit` saves at most once, and only after the system has said that `--out` is neither of its
-  inputs. Nothing else in the Stet code writes to a file. The saved text is only tested.
+- No table or answer is saved or printed until the system has said that it isn't going into one of
+  the run's inputs. A terminal, a socket or a device like /dev/null may be both input and output.
+- `fit` saves at most once, to `--out`, and nothing else in the Stet code saves a file. Without
+  `--out`, it prints just the text that was made from the fitted table. That this text is right, and
+  that `--out` gets the same, is only tested.
 - `apply` prints no answer until it has read all its input. If it succeeds, it has printed just one
   line for each margin that it parsed, in order, with that margin's probability.
 
@@ -79,4 +83,4 @@ it can read. A sample of 3 million rows of 20 features takes about 10 seconds an
 - Reading and writing the files, including that a table reads back exactly.
 - That the fit is the best monotone one, by comparing it with a formula that does no pooling.
 - That a save which fails or is killed leaves the old table or the new one, whole.
-- That the system knows an input by its other names, such as a link, when `--out` is one of those.
+- That the system knows an input by its other names, such as a link or redirected standard output.
