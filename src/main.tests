@@ -158,6 +158,32 @@ test "apply says what's wrong with a table that was edited by hand" with scenari
   })
 }
 
+fn cut_short(line_number: Int) -> CommandResult {
+  advice = "If it's whole, add a line break at the end"
+  refusal("t: line {line_number}: the table may have been cut short. {advice}")
+}
+
+test "apply refuses a table whose last endpoint has no line feed" with scenarios {
+  with_tool(() => {
+    expect apply_table(table_text[..28]) == cut_short(3)
+    expect apply_table("margin,probability\r\n0,0.25\r\n1,0.75\r") == cut_short(3)
+
+    // This comes before anything else that's wrong with that line, but not with an earlier one.
+    expect apply_table("{table_text}\n{each("4,1 ", "4", "x", "4,2", "3,1", "4,0")}")
+      == cut_short(7)
+    expect apply_table("{table_text}4\n5,1")
+      == refusal("t: line 6: expected a margin and a probability")
+  })
+}
+
+test "a table's blank lines need no line feed" with scenarios {
+  with_tool(() => {
+    write_file("t", "margin,probability\r\n-1,0\r\n0,0.5\r\n\r\n  ")
+    expect run_command("apply --table t", input: "9\n-0.5")
+      == CommandResult { stdout: "0.5\n0.25\n" }
+  })
+}
+
 test "a wrong command line exits with 2" with scenarios {
   with_tool(() => {
     expect run_command(each("", "apply", "train")).exit_code == 2
