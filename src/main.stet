@@ -176,7 +176,20 @@ fn fit(options: Fit) {
   io.save_or_print(options.out?.path(), add => add(text))
 }
 
+// Whether `text` has a line feed with nothing but blank space after it.
+spec fn ends_between_lines(text: [u8]) -> Bool {
+  any at in 0..text.size {
+    text[at] == '\n' and every later in at..text.size { text[later].is_space() }
+  }
+}
+
 fn read_table(file: cli.File) -> Table {
+  // A file that ends partway through a line never gives a table.
+  claim never uses files except [files.read]
+  claim every contents: List<u8> {
+    if succeeds and io.holds(file.path().display(), contents) { ends_between_lines(contents) }
+  }
+
   var parser = table_file.Parser.new()
   each_line(io.reader(file.path()), file.text(), line => parser.add_line(line))
   parser.finish() catch problem {

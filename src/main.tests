@@ -176,6 +176,35 @@ test "apply refuses a table whose last endpoint has no line feed" with scenarios
   })
 }
 
+test "wherever a table is cut, apply refuses it or answers from whole lines" (
+  table: Table,
+  at: Size,
+) with scenarios {
+  with_tool(() => {
+    text = table_file.format(table).replace("\n", each("\n", "\r\n"))
+    kept = text[..text.size - at % text.size]
+    line_feeds = kept.count("\n")
+    write_file("t", kept)
+    margins = table.endpoints.map(endpoint => "{endpoint.margin}\n").join("")
+    outcome = run_command("apply --table t", input: margins)
+
+    if line_feeds > 0 and not kept.ends_with("\n") {
+      expect outcome == cut_short(line_feeds + 1)
+    } else if line_feeds > 1 {
+      // It's a shorter table, so the margins that it has lost get its last value.
+      values = List.filled_by(table.endpoints.size, row => {
+        table.endpoints[min(row, line_feeds - 2)].probability
+      })
+
+      expect outcome == CommandResult { stdout: values.map(value => "{value}\n").join("") }
+    } else if kept.starts_with("margin,probability") {
+      expect outcome == refusal("t: the table has no endpoints")
+    } else {
+      expect outcome == refusal("t: line 1: a table begins with the line margin,probability")
+    }
+  })
+}
+
 test "a table's blank lines need no line feed" with scenarios {
   with_tool(() => {
     write_file("t", "margin,probability\r\n-1,0\r\n0,0.5\r\n\r\n  ")
