@@ -8,10 +8,6 @@
 - **Should a probability ever be exactly 0 or 1?** A block's probability is its plain share of
   positives, with no smoothing, so the lowest and highest blocks often are. That would make a log
   loss infinite on new data.
-- **Should `apply` notice a table that was cut short?** It can't today, so a partial copy gives wrong
-  answers with no warning: margins above the last row that's left get that row's value. `--out` never
-  leaves such a file, but `>` or a copy can. A closing line or a row count would show it, but the
-  table would no longer be plain CSV, and one written by hand would need it too.
 - **Do the weights ever come from a pipe?** They're refused, but with a message that misleads:
   "there are no weights" for /dev/stdin, and "No such file or directory" for `<(…)` or for a name
   that isn't UTF-8. To accept them, Stet would have to read the weights and pass C the bytes.
@@ -26,6 +22,9 @@
    no example is left out.
 7. A fit that fails leaves the old table alone, and no run saves or prints its output into one of its
    own inputs.
+8. `apply` never answers from a table that ends partway through an endpoint's line.
+9. Every table that `fit` writes, or has ever written, is accepted whole and gives the same answers
+   as before.
 
 ## Other rules
 - One bad line refuses the whole run, with its file and line number. Nothing is printed or saved.
@@ -37,6 +36,8 @@
   margin gets one line in the table.
 - A sample needs at least one example. If its labels are all the same, the table is flat.
 - `apply` accepts a table that was written by hand, if its margins strictly rise and it keeps rule 1.
+- An endpoint's missing line feed is reported before anything else that's wrong with that line. A
+  table that's cut within its header is refused for having no header, or no endpoints.
 - The weights have to be an ordinary file with a UTF-8 name, outside /dev, /proc and /sys, since the
   C code opens it by name in its sandbox. The other inputs may be pipes.
 - A run is refused if the shell sends its output to one of its inputs. With `>`, the shell has

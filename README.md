@@ -34,6 +34,11 @@ weights in a place that the sandbox refuses, such as /dev/shm.
 | Table | The line `margin,probability`, and then the lowest and the highest margin of each block. |
 | Margins | One number on each line. |
 
+A table's last endpoint has to end in a line feed (LF or CR LF), even if you wrote it by hand.
+Otherwise `apply` refuses the table, since it may have been cut short. **A cut that falls just after
+a line feed isn't noticed,** because what's left can't be told from a shorter table. Nor is one in
+the spaces that begin a line, since blank lines are skipped. The other files need no final line break.
+
 The scorer is in legacy/. It runs in a sandbox, where the weights are the only file of yours that
 it can read. A sample of 3 million rows of 20 features takes about 10 seconds and 60 MB.
 
@@ -58,6 +63,10 @@ it can read. A sample of 3 million rows of 20 features takes about 10 seconds an
   blocks of the table have the same probability.
 - No block could be cut, between two margins, into parts whose exact shares rise. This is proved for
   up to 30 million examples. In a far larger sample, shares that round to one float count as a tie.
+
+**Reading a table**
+- A file only gives a table if there's nothing but blank space after its last line feed, as long as
+  it doesn't change while it's read. That a whole table is accepted is only tested.
 
 **The commands.** These proofs start at the parsed lines, so they rely on the reading being right.
 - A row whose length isn't the count that the C scorer gave for its weights never reaches C.

@@ -20,12 +20,13 @@ claim never uses Stdout except [fit, apply, cli.read, cli.report]
 
 // Apart from the weights, every input is opened in a way that `spares_every_input` sees.
 claim never uses io.stdin except [io.reader_or_stdin]
-claim never uses Stdin except [io.reader_or_stdin, io.Reader.each_line]
+claim never uses Stdin except [io.reader_or_stdin, io.Reader.each_line, io.Reader.fill]
 
 claim never uses files.read except [
   io.reader,
   io.reader_or_stdin,
   io.Reader.each_line,
+  io.Reader.fill,
   io.is_same_file,
   io.stat,
   io.save_or_print,
@@ -34,6 +35,7 @@ claim never uses files.read except [
 
 const standard_input: Path = "/dev/stdin"
 const standard_output: Path = "/dev/stdout"
+const byte_order_mark = "\u{feff}"
 
 // Turns an old linear scorer's margins into probabilities.
 type Command =
@@ -61,14 +63,16 @@ Apply is cli.Cli { table as "--table FILE", margins as "MARGINS" }
 
 type Failure { message: Text }
 
+fn bad_line(name: Str, line_number: Int, problem: Problem) -> Failure {
+  Failure { message: "{name}: line {line_number}: {problem.message()}" }
+}
+
 // Passes each line to `handle`, and adds the file's name and the line's number to its problems.
 fn each_line(take input: io.Reader, name: Str, handle: fn([u8]) fails Problem) {
   var line_number = 0
   input.each_line(line => {
     line_number += 1
-    handle(line) catch problem {
-      fail Failure { message: "{name}: line {line_number}: {problem.message()}" }
-    }
+    handle(line) catch problem { fail bad_line(name, line_number, problem) }
   })
 }
 
@@ -176,6 +180,27 @@ fn fit(options: Fit) {
   io.save_or_print(options.out?.path(), add => add(text))
 }
 
+// Reads until the next line is buffered, and returns its size, with its line feed if it has one.
+fn buffer_line(edit input: io.Reader) -> Size {
+  claim input.name == old input.name and input.end == old input.end
+  claim input.position() == (old input).position()
+  claim if succeeds { result <= input.buffered().size }
+  claim every contents: List<u8> {
+    if succeeds and input.end == system.no_limit and io.holds(input.name, contents) {
+      result == 0
+        or input.buffered()[..result] == contents[input.position()..input.position() + result]
+    }
+  }
+
+  var searched: Size = 0
+  while input.fill(searched + 1) > searched {
+    if input.buffered()[searched..].find('\n') is some(at) { return searched + at + 1 }
+    searched = input.buffered().size
+  }
+
+  searched
+}
+
 // Whether `text` has a line feed with nothing but blank space after it.
 spec fn ends_between_lines(text: [u8]) -> Bool {
   any at in 0..text.size {
@@ -183,6 +208,7 @@ spec fn ends_between_lines(text: [u8]) -> Bool {
   }
 }
 
+// This can't use `each_line`, which doesn't show whether the last line was ended.
 fn read_table(file: cli.File) -> Table {
   // A file that ends partway through a line never gives a table.
   claim never uses files except [files.read]
@@ -190,8 +216,29 @@ fn read_table(file: cli.File) -> Table {
     if succeeds and io.holds(file.path().display(), contents) { ends_between_lines(contents) }
   }
 
-  var parser = table_file.Parser.new()
-  each_line(io.reader(file.path()), file.text(), line => parser.add_line(line))
+  var input = io.reader(file.path()), parser = table_file.Parser.new(), line_number = 0
+  if input.fill(byte_order_mark.size) > 0 and input.buffered().starts_with(byte_order_mark) {
+    input.skip(byte_order_mark.size)
+  }
+
+  while input.fill(1) > 0 {
+    invariant input.name == file.path().display() and input.end == system.no_limit
+    invariant every contents: List<u8> {
+      if io.holds(input.name, contents) {
+        input.position() <= contents.size
+          and (parser.table is none or ends_between_lines(contents[..input.position()]))
+      }
+    }
+
+    size = buffer_line(edit input)
+    line_number += 1
+    parser.add_line(input.buffered()[..size]) catch problem {
+      fail bad_line(file.text(), line_number, problem)
+    }
+
+    input.skip(size)
+  }
+
   parser.finish() catch problem {
     fail Failure { message: "{file.text()}: {problem.message()}" }
   }

@@ -213,6 +213,15 @@ test "a table's blank lines need no line feed" with scenarios {
   })
 }
 
+test "a table may begin with one byte-order mark" with scenarios {
+  with_tool(() => {
+    expect apply_table("\u{feff}{each("", "\r\n")}{table_text}")
+      == CommandResult { stdout: "0.5\n" }
+    expect apply_table("\u{feff}\u{feff}{table_text}")
+      == refusal("t: line 1: a table begins with the line margin,probability")
+  })
+}
+
 test "a wrong command line exits with 2" with scenarios {
   with_tool(() => {
     expect run_command(each("", "apply", "train")).exit_code == 2

@@ -14,6 +14,7 @@ pub type Problem =
   | margin_does_not_rise
   | probability_falls
   | no_endpoints
+  | cut_short
 
 pub fn Problem.message(self) -> Text {
   match self {
@@ -29,6 +30,7 @@ pub fn Problem.message(self) -> Text {
     :margin_does_not_rise => "the margin isn't above the one before it"
     :probability_falls => "the probability is below the one before it"
     :no_endpoints => "the table has no endpoints"
+    :cut_short => "the table may have been cut short. If it's whole, add a line break at the end"
   }
 }
 

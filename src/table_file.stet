@@ -12,10 +12,12 @@ pub fn format(table: Table) -> Text {
 }
 
 // Reads a table a line at a time. The file may have been edited, so every rule is tested again.
-pub type Parser { has_header: Bool = false, table: Table? = none }
+pub type Parser { has_header: Bool = false, pub readonly table: Table? = none }
+  claim @has_header or @table is none
 
 pub fn Parser.new() -> Parser { Parser {} }
 
+// The line comes with its line feed, which is the only sign that an endpoint has all its digits.
 pub fn Parser.add_line(edit self, line: [u8]) {
   if line.trim().is_empty() { return }
   if not @has_header {
@@ -24,6 +26,7 @@ pub fn Parser.add_line(edit self, line: [u8]) {
     return
   }
 
+  if not line.ends_with("\n") { fail Problem.cut_short }
   endpoint = parse_endpoint(line)
   if edit @table is some(table) {
     if endpoint.margin <= table.last().margin { fail Problem.margin_does_not_rise }

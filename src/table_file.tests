@@ -1,6 +1,6 @@
 fn parse(text: Str) -> Table {
   var parser = Parser.new()
-  for line in text.lines() { parser.add_line(line) }
+  for line in text.bytes.split_inclusive('\n') { parser.add_line(line) }
   parser.finish()
 }
 
@@ -10,16 +10,16 @@ test "a table is read, without its blank lines" {
 }
 
 test "a table that breaks a rule is refused" {
-  expect parse("{header}\n1,0.5\n2,0.4") fails :probability_falls
-  expect parse("{header}\n1,0.5\n{each("1", "0")},0.6") fails :margin_does_not_rise
-  expect parse("{header}\n1,{each("-0.1", "1.1")}") fails :not_a_probability
+  expect parse("{header}\n1,0.5\n2,0.4\n") fails :probability_falls
+  expect parse("{header}\n1,0.5\n{each("1", "0")},0.6\n") fails :margin_does_not_rise
+  expect parse("{header}\n1,{each("-0.1", "1.1")}\n") fails :not_a_probability
 }
 
 test "a file that isn't a table is refused" {
   expect parse("1,0.5\n") fails :no_header
   expect parse(each("", "{header}\n")) fails :no_endpoints
-  expect parse("{header}\n{each("1", "1,0.5,3")}") fails :not_an_endpoint
-  expect parse("{header}\ninf,1") fails :not_a_number(1)
+  expect parse("{header}\n{each("1", "1,0.5,3")}\n") fails :not_an_endpoint
+  expect parse("{header}\ninf,1\n") fails :not_a_number(1)
 }
 
 test "a table is read back exactly as it was written" (table: Table) {

@@ -38,6 +38,12 @@ awk -F, 'NR > 1 {
   probability = $2
 }' table.csv
 
+# A table that takes many reads is accepted whole, and refused without its last byte.
+awk 'BEGIN { print "margin,probability"; for (i = 0; i < 500000; i++) print i "," (i > 0) }' > long.csv
+[ "$(echo 0.25 | "$PROGRAM" apply --table long.csv)" = 0.25 ]
+printf %s "$(cat long.csv)" > cut.csv
+echo 0.25 | "$PROGRAM" apply --table cut.csv 2>&1 | grep -q 'line 500001: .* cut short'
+
 # Of the examples that get a probability, just that share are positive.
 paste probabilities labels | awk '{ count[$1]++; positives[$1] += $2 } END {
   for (probability in count) {

@@ -82,6 +82,14 @@ printf '%s\n' 0 0.25 0.75 1 | diff - out
 cat margins | "$PROGRAM" apply --table table.csv > out
 printf '%s\n' 0 0.25 0.75 1 | diff - out
 
+# A line of a table may arrive in pieces, and a pipe that stops partway through one is refused.
+{ printf '\357'; sleep 0.2; printf '\273\277margin,probability\n0,0.'; sleep 0.2; echo 5; } |
+  "$PROGRAM" apply --table /dev/stdin margins > out
+printf '%s\n' 0.5 0.5 0.5 0.5 | diff - out
+head -c 28 table.csv | expect_exit 1 "$PROGRAM" apply --table /dev/stdin margins
+expect_text err '/dev/stdin: line 3: the table may have been cut short'
+diff /dev/null out
+
 expect_exit 1 "$PROGRAM" fit --weights missing sample.csv
 expect_text err 'missing: No such file or directory'
 
