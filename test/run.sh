@@ -82,6 +82,14 @@ printf '%s\n' 0 0.25 0.75 1 | diff - out
 cat margins | "$PROGRAM" apply --table table.csv > out
 printf '%s\n' 0 0.25 0.75 1 | diff - out
 
+# One pipe can't give both the table and the margins, but a separate list of margins may be empty.
+cat table.csv | expect_exit 1 "$PROGRAM" apply --table /dev/stdin
+expect_text err "/dev/stdin: one input can't be both the table and the margins"
+diff /dev/null out
+: > no_margins
+cat table.csv | expect_exit 0 "$PROGRAM" apply --table /dev/stdin no_margins
+diff /dev/null out
+
 # A line of a table may arrive in pieces, and a pipe that stops partway through one is refused.
 { printf '\357'; sleep 0.2; printf '\273\277margin,probability\n0,0.'; sleep 0.2; echo 5; } |
   "$PROGRAM" apply --table /dev/stdin margins > out
