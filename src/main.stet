@@ -33,6 +33,10 @@ claim never uses files.read except [
   OldScorer,
 ]
 
+// No input is opened twice, under any of its names, since the first reader may have used it up.
+claim before io.reader(input) { is_new_input(input) }
+claim before io.reader_or_stdin(input) { is_new_input(input else standard_input) }
+
 const standard_input: Path = "/dev/stdin"
 const standard_output: Path = "/dev/stdout"
 const byte_order_mark = "\u{feff}"
@@ -126,15 +130,28 @@ spec fn spares_every_input(out: Path) -> Bool {
 }
 
 spec fn spares(input: Path, out: Path) -> Bool {
-  is_distinct = any io.is_same_file(first, second) returned false {
-    identical(first, input) and identical(second, out)
-  }
-
   stores_nothing = any io.stat(path) returned some(stat) {
     identical(path, out) and stat.kind is :char_device | :socket
   }
 
-  is_distinct or stores_nothing
+  are_distinct(input, out) or stores_nothing
+}
+
+spec fn are_distinct(a: Path, b: Path) -> Bool {
+  any io.is_same_file(first, second) returned false { identical(first, a) and identical(second, b) }
+}
+
+// Whether the system has said that `next` is none of the inputs that have been opened, or else that
+// it's a device such as a terminal, which can give more after its input has ended.
+spec fn is_new_input(next: Path) -> Bool {
+  is_unopened = (every io.reader(input) returned _ { are_distinct(input, next) })
+    and every io.reader_or_stdin(input) returned _ { are_distinct(input else standard_input, next) }
+
+  is_device = any io.stat(path) returned some(stat) {
+    identical(path, next) and stat.kind is :char_device
+  }
+
+  is_unopened or is_device
 }
 
 fn fit(options: Fit) {

@@ -82,10 +82,17 @@ printf '%s\n' 0 0.25 0.75 1 | diff - out
 cat margins | "$PROGRAM" apply --table table.csv > out
 printf '%s\n' 0 0.25 0.75 1 | diff - out
 
-# One pipe can't give both the table and the margins, but a separate list of margins may be empty.
-cat table.csv | expect_exit 1 "$PROGRAM" apply --table /dev/stdin
-expect_text err "/dev/stdin: one input can't be both the table and the margins"
-diff /dev/null out
+# One pipe or file can't give both the table and the margins, under any of its names.
+mkfifo fifo
+ln table.csv table_link
+for inputs in /dev/stdin /dev/fd/0 '/dev/stdin /dev/stdin' '/dev/fd/3 3<&0' 'fifo fifo' \
+  '/dev/stdin < table.csv' 'table.csv < table.csv' 'table.csv table_link'; do
+  cat table.csv | expect_exit 1 timeout 60 sh -c "\"\$PROGRAM\" apply --table $inputs"
+  expect_text err "${inputs%% *}: one input can't be both the table and the margins"
+  diff /dev/null out
+done
+
+# A separate list of margins may be empty.
 : > no_margins
 cat table.csv | expect_exit 0 "$PROGRAM" apply --table /dev/stdin no_margins
 diff /dev/null out
