@@ -42,5 +42,4 @@
   C code opens it by name in its sandbox. The other inputs may be pipes.
 - A run is refused if the shell sends its output to one of its inputs. With `>`, the shell has
   already emptied that file by then.
-- `apply` with no margins prints nothing and succeeds, even if that's because `--table /dev/stdin`
-  used up a pipe.
+- `apply` with no margins prints nothing and succeeds.

@@ -23,9 +23,11 @@ together, since the C scorer is beside the program.
     0.75
     1
 
-Without `--out`, `fit` prints the table. `apply` reads its margins from a file if you name one. The
-exit code is 1 if a file is bad or can't be read or written, and 2 for a wrong command line, or for
-weights in a place that the sandbox refuses, such as /dev/shm.
+Without `--out`, `fit` prints the table. `apply` reads its margins from a file if you name one. One
+pipe or file can't give both the table and the margins, though a terminal can.
+
+The exit code is 1 if a file is bad or can't be read or written, and 2 for a wrong command line, or
+for weights in a place that the sandbox refuses, such as /dev/shm.
 
 | File | What it holds |
 |-|-|
@@ -74,6 +76,8 @@ it can read. A sample of 3 million rows of 20 features takes about 10 seconds an
   for its features. No table is saved or printed until all of them have been fitted.
 - No table or answer is saved or printed until the system has said that it isn't going into one of
   the run's inputs. A terminal, a socket or a device like /dev/null may be both input and output.
+- `apply` doesn't open its margins until the system has said that they aren't the table's own pipe
+  or file. A terminal or a device like /dev/null may be both.
 - `fit` saves at most once, to `--out`, and nothing else in the Stet code saves a file. Without
   `--out`, it prints just the text that was made from the fitted table. That this text is right, and
   that `--out` gets the same, is only tested.

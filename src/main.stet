@@ -279,6 +279,15 @@ spec fn answers(table: Table, margins: [Margin]) -> [u8] {
   margins.flat_map(margin => "{table.calibrate(margin)}\n".bytes)
 }
 
+fn refuse_shared_input(table: cli.File, margins: cli.File?) {
+  source = margins?.path() else standard_input
+  if not io.is_same_file(table.path(), source) { return }
+
+  // At a terminal, the margins can be typed after the table has been ended.
+  if io.stat(source)?.kind is some(:char_device) { return }
+  fail Failure { message: "{table.text()}: one input can't be both the table and the margins" }
+}
+
 // Every margin is read first, so that a bad line can't leave half an answer behind.
 fn apply(options: Apply) {
   claim never uses Stdout except [io.with_stdout]
@@ -292,6 +301,7 @@ fn apply(options: Apply) {
 
   refuse_to_overwrite(options.table, out: none)
   refuse_to_overwrite(options.margins, out: none)
+  refuse_shared_input(options.table, options.margins)
 
   table = read_table(options.table)
   margins = read_margins(options.margins)
