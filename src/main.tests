@@ -79,6 +79,16 @@ test "fit refuses an empty sample, or bad weights" with scenarios {
   })
 }
 
+test "the weights may begin with a byte-order mark, but have no other" with scenarios {
+  with_tool(() => {
+    write_file("sample.csv", sample_text.trim())
+    expect run_command("fit --weights testdata/weights/windows.txt sample.csv")
+      == CommandResult { stdout: table_text }
+    expect run_command("fit --weights testdata/weights/two_marks.txt sample.csv")
+      == refusal("testdata/weights/two_marks.txt: line 2: expected one finite weight")
+  })
+}
+
 test "a fit that's refused leaves the old table alone" with scenarios {
   with_tool(() => {
     expect fit_sample("1,2,3\n0,2\n").exit_code == 1

@@ -1,0 +1,3 @@
+﻿bias 0.5
+﻿2
+-1

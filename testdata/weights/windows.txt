@@ -1,0 +1,4 @@
+﻿# the old model
+bias 0.5
+2
+-1
