@@ -2,9 +2,8 @@
 
 ## Open questions
 - **What do the old scorer's files look like?** SPEC.md gives no formats, so README.md's are our own
-  choice. If real weights files differ, only the loader in C has to change. It refuses a byte-order
-  mark, which some Windows editors add and the other inputs may have, and it accepts hexadecimal
-  numbers, which they may not.
+  choice. If real weights files differ, only the loader in C has to change. It accepts hexadecimal
+  numbers, which the other inputs may not have.
 - **Should a probability ever be exactly 0 or 1?** A block's probability is its plain share of
   positives, with no smoothing, so the lowest and highest blocks often are. That would make a log
   loss infinite on new data.
@@ -25,10 +24,12 @@
 8. `apply` never answers from a table that ends partway through an endpoint's line.
 9. Every table that `fit` writes, or has ever written, is accepted whole and gives the same answers
    as before.
+10. A byte-order mark at the start of the weights changes no answer.
 
 ## Other rules
 - One bad line refuses the whole run, with its file and line number. Nothing is printed or saved.
-- Blank lines are skipped, except among margins, where line N of the output answers line N.
+- Blank lines are skipped, except among margins, where line N of the output answers line N. A
+  file that holds only a byte-order mark counts as one blank line.
 - A margin starts as the bias, and each weight times its feature is added in the file's order. Each
   product and each sum is rounded to a 64-bit float.
 - A row is refused if its sum overflows at any point, even if later terms would have canceled that.

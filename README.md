@@ -36,6 +36,8 @@ for weights in a place that the sandbox refuses, such as /dev/shm.
 | Table | The line `margin,probability`, and then the lowest and the highest margin of each block. |
 | Margins | One number on each line. |
 
+Each of them may begin with one UTF-8 byte-order mark, as some Windows editors write.
+
 A table's last endpoint has to end in a line feed (LF or CR LF), even if you wrote it by hand.
 Otherwise `apply` refuses the table, since it may have been cut short. **A cut that falls just after
 a line feed isn't noticed,** because what's left can't be told from a shorter table. Nor is one in

@@ -20,6 +20,10 @@ static const char *skip_space(const char *text) {
   return text;
 }
 
+static const char *skip_byte_order_mark(const char *text) {
+  return strncmp(text, "\xEF\xBB\xBF", 3) == 0 ? text + 3 : text;
+}
+
 /* Returns whether everything from text to end is one finite number, apart from spaces. */
 static int parse_number(const char *text, const char *end, double *number) {
   char *rest;
@@ -57,7 +61,8 @@ static linear_status read_model(FILE *file, linear_model *model, size_t *line_nu
 
   *line_number = 0;
   while (status == LINEAR_OK && (size = getline(&line, &room, file)) >= 0) {
-    const char *text = skip_space(line), *end = line + size;
+    const char *start = *line_number == 0 ? skip_byte_order_mark(line) : line;
+    const char *text = skip_space(start), *end = line + size;
     ++*line_number;
     if (text == end || *text == '#') continue;
     status = has_bias ? read_weight(model, text, end) : read_bias(model, text, end);

@@ -1,7 +1,8 @@
 /* A linear scorer: margin = bias + weights . features
  *
  * A weights file is text. Its first line is "bias" and a number, and each later line is one
- * feature's weight. Blank lines, and lines that begin with #, are skipped. */
+ * feature's weight. Blank lines, and lines that begin with #, are skipped. So is one UTF-8
+ * byte-order mark at the very start of the file. */
 #ifndef LINEAR_H
 #define LINEAR_H
 

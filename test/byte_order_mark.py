@@ -41,7 +41,9 @@ for name, text in FILES.items():
     for first, ending in itertools.product([b"", b" ", b"\n", b"# x\n", b"x\n"], [b"\n", b"\r\n"]):
         plain = (first + text).replace(b"\n", ending)
         expect_same(name, MARK + plain, plain)
-    expect_same(name, MARK, b"")
+
+    # A mark alone reads as one blank line, which only the margins don't skip.
+    expect_same(name, MARK, b"\n")
 
     # Anywhere else it's refused, unless it's inside a comment. So is a second mark, or part of one.
     for at in range(1, len(text) + 1):
