@@ -105,6 +105,23 @@ head -c 28 table.csv | expect_exit 1 "$PROGRAM" apply --table /dev/stdin margins
 expect_text err '/dev/stdin: line 3: the table may have been cut short'
 diff /dev/null out
 
+# Runs fit with the weights $1, and expects it to refuse them with the message $2.
+expect_weights_refused() {
+  expect_exit 1 timeout 20 "$PROGRAM" fit --weights "$1" sample.csv
+  expect_text err "$2"
+  diff /dev/null out
+}
+
+not_ordinary='the weights must be an ordinary file'
+cat weights.txt | expect_weights_refused /dev/stdin "/dev/stdin: $not_ordinary"
+cat weights.txt | expect_weights_refused /dev/fd/3 "/dev/fd/3: $not_ordinary" 3<&0
+expect_weights_refused fifo "fifo: $not_ordinary"
+
+not_utf8="the name of the weights has to be UTF-8"
+latin1=$(printf 'caf\351')
+cp weights.txt "$latin1"
+expect_weights_refused "$latin1" "$not_utf8"
+
 expect_exit 1 "$PROGRAM" fit --weights missing sample.csv
 expect_text err 'missing: No such file or directory'
 
