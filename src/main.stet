@@ -154,7 +154,22 @@ spec fn is_new_input(next: Path) -> Bool {
   is_unopened or is_device
 }
 
+// Whether C, in its own process, will find what this one does under the file's name: nothing, or
+// else something that's stored in a folder, by a name that reaches C unchanged.
+spec fn is_same_for_c(file: cli.File) -> Bool {
+  is_missing = any io.stat(path) returned none { identical(path, file.path()) }
+  is_stored = any io.stat(path) returned some(stat) {
+    identical(path, file.path()) and stat.kind is :file | :folder
+  }
+
+  is_in_folder = any io.real_path(path) returned _ { identical(path, file.path()) }
+  is_missing or (is_stored and is_in_folder and file.setting().exact_bytes().utf8() is not none)
+}
+
 fn fit(options: Fit) {
+  // C is only asked to load weights that it can open by their name, or that aren't there.
+  claim before OldScorer.load(_) { is_same_for_c(options.weights) }
+
   // The table is saved or printed once, and never into an input.
   claim io.save_or_print.calls.size <= 1
   claim before io.save_or_print(target, _) {
