@@ -7,9 +7,6 @@
 - **Should a probability ever be exactly 0 or 1?** A block's probability is its plain share of
   positives, with no smoothing, so the lowest and highest blocks often are. That would make a log
   loss infinite on new data.
-- **Do the weights ever come from a pipe?** They're refused, but with a message that misleads:
-  "there are no weights" for /dev/stdin, and "No such file or directory" for `<(…)` or for a name
-  that isn't UTF-8. To accept them, Stet would have to read the weights and pass C the bytes.
 
 ## What must always hold
 1. In a table, a higher margin never has a lower probability, and every probability is from 0 to 1.
@@ -39,8 +36,8 @@
 - `apply` accepts a table that was written by hand, if its margins strictly rise and it keeps rule 1.
 - An endpoint's missing line feed is reported before anything else that's wrong with that line. A
   table that's cut within its header is refused for having no header, or no endpoints.
-- The weights have to be an ordinary file with a UTF-8 name, outside /dev, /proc and /sys, since the
-  C code opens it by name in its sandbox. The other inputs may be pipes.
+- The weights can't be in /dev, /proc or /sys, since the C code opens them by name in its sandbox. A
+  socket, or a file that's still open but has been removed, is refused just as a pipe is.
 - A run is refused if the shell sends its output to one of its inputs. With `>`, the shell has
   already emptied that file by then.
 - `apply` with no margins prints nothing and succeeds.

@@ -36,7 +36,9 @@ for weights in a place that the sandbox refuses, such as /dev/shm.
 | Table | The line `margin,probability`, and then the lowest and the highest margin of each block. |
 | Margins | One number on each line. |
 
-Each of them may begin with one UTF-8 byte-order mark, as some Windows editors write.
+Each of them may begin with one UTF-8 byte-order mark, as some Windows editors write. The weights
+must be an ordinary file, and the name that you give for it has to be UTF-8. The other inputs may
+be pipes.
 
 A table's last endpoint has to end in a line feed (LF or CR LF), even if you wrote it by hand.
 Otherwise `apply` refuses the table, since it may have been cut short. **A cut that falls just after
@@ -73,6 +75,8 @@ it can read. A sample of 3 million rows of 20 features takes about 10 seconds an
   it doesn't change while it's read. That a whole table is accepted is only tested.
 
 **The commands.** These proofs start at the parsed lines, so they rely on the reading being right.
+- C isn't asked to load the weights until the system has said that they're an ordinary file with a
+  UTF-8 name, or else a folder or missing, which C refuses.
 - A row whose length isn't the count that the C scorer gave for its weights never reaches C.
 - Each row that's parsed from the sample reaches the fit, with its label and the margin that C gave
   for its features. No table is saved or printed until all of them have been fitted.

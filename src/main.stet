@@ -28,6 +28,7 @@ claim never uses files.read except [
   io.Reader.each_line,
   io.Reader.fill,
   io.is_same_file,
+  io.real_path,
   io.stat,
   io.save_or_print,
   OldScorer,
@@ -154,8 +155,27 @@ spec fn is_new_input(next: Path) -> Bool {
   is_unopened or is_device
 }
 
+// A file that's open, as /dev/stdin may be, can outlast its name.
+fn is_removed(path: Path) -> Bool {
+  _ = io.real_path(path) catch io.Error { reason: :missing, .. } { return true }
+  false
+}
+
+// C opens the weights by name in another process, and would misreport these. It's left to report a
+// missing file or a folder.
+fn refuse_unreachable_weights(weights: cli.File) {
+  stat = io.stat(weights.path()) else return
+  if stat.kind is not :file | :folder or is_removed(weights.path()) {
+    fail Failure { message: "{weights.text()}: the weights must be an ordinary file" }
+  }
+
+  if weights.setting().exact_bytes().utf8() is none {
+    fail Failure { message: "{weights.text()}: the name of the weights has to be UTF-8" }
+  }
+}
+
 // Whether C, in its own process, will find what this one does under the file's name: nothing, or
-// else something that's stored in a folder, by a name that reaches C unchanged.
+// else something that's stored in a folder, and was given by a UTF-8 name.
 spec fn is_same_for_c(file: cli.File) -> Bool {
   is_missing = any io.stat(path) returned none { identical(path, file.path()) }
   is_stored = any io.stat(path) returned some(stat) {
@@ -196,6 +216,7 @@ fn fit(options: Fit) {
     any table_file.format returned formatted { io.printed() == formatted.bytes }
   }
 
+  refuse_unreachable_weights(options.weights)
   refuse_to_overwrite(options.weights, options.out)
   refuse_to_overwrite(options.sample, options.out)
 
