@@ -1,12 +1,7 @@
 # Notes
 
 ## Open questions
-- **What do the old scorer's files look like?** SPEC.md gives no formats, so README.md's are our own
-  choice. If real weights files differ, only the loader in C has to change. It accepts hexadecimal
-  numbers, which the other inputs may not have.
-- **Should a probability ever be exactly 0 or 1?** A block's probability is its plain share of
-  positives, with no smoothing, so the lowest and highest blocks often are. That would make a log
-  loss infinite on new data.
+None.
 
 ## What must always hold
 1. In a table, a higher margin never has a lower probability, and every probability is from 0 to 1.
@@ -30,6 +25,8 @@
 - A margin starts as the bias, and each weight times its feature is added in the file's order. Each
   product and each sum is rounded to a 64-bit float.
 - A row is refused if its sum overflows at any point, even if later terms would have canceled that.
+- The weights and the bias may be hexadecimal, as in `0x1p-3`. The other files' numbers may not.
+- A block's share isn't smoothed, so a probability can be exactly 0 or 1.
 - Neighboring blocks with the same probability are pooled too. A block whose examples all have one
   margin gets one line in the table.
 - A sample needs at least one example. If its labels are all the same, the table is flat.
