@@ -186,32 +186,48 @@ test "apply refuses a table whose last endpoint has no line feed" with scenarios
   })
 }
 
+// Asks `apply` for each of the table's margins, when only the start of its file has been kept.
+fn check_cut(table: Table, kept: Str) {
+  line_feeds = kept.count("\n")
+  write_file("t", kept)
+  margins = table.endpoints.map(endpoint => "{endpoint.margin}\n").join("")
+  outcome = run_command("apply --table t", input: margins)
+
+  if line_feeds > 0 and not kept.ends_with("\n") {
+    expect outcome == cut_short(line_feeds + 1)
+  } else if line_feeds > 1 {
+    // It's a shorter table, so the margins that it has lost get its last value.
+    values = List.filled_by(table.endpoints.size, row => {
+      table.endpoints[min(row, line_feeds - 2)].probability
+    })
+
+    expect outcome == CommandResult { stdout: values.map(value => "{value}\n").join("") }
+  } else if kept.starts_with("margin,probability") {
+    expect outcome == refusal("t: the table has no endpoints")
+  } else {
+    expect outcome == refusal("t: line 1: a table begins with the line margin,probability")
+  }
+}
+
 test "wherever a table is cut, apply refuses it or answers from whole lines" (
   table: Table,
   at: Size,
 ) with scenarios {
   with_tool(() => {
     text = table_file.format(table).replace("\n", each("\n", "\r\n"))
-    kept = text[..text.size - at % text.size]
-    line_feeds = kept.count("\n")
-    write_file("t", kept)
-    margins = table.endpoints.map(endpoint => "{endpoint.margin}\n").join("")
-    outcome = run_command("apply --table t", input: margins)
+    check_cut(table, text[..text.size - at % text.size])
+  })
+}
 
-    if line_feeds > 0 and not kept.ends_with("\n") {
-      expect outcome == cut_short(line_feeds + 1)
-    } else if line_feeds > 1 {
-      // It's a shorter table, so the margins that it has lost get its last value.
-      values = List.filled_by(table.endpoints.size, row => {
-        table.endpoints[min(row, line_feeds - 2)].probability
-      })
+test "a table of several rows is cut at each of its bytes" with scenarios {
+  var table = Table.new(calibration.Endpoint { margin: -1.5e-9, probability: 0.0 })
+  for (margin, probability) in [(0.0, 0.125), (10.0, 0.5), (125.5, 1.0)] {
+    table.push(calibration.Endpoint { margin, probability })
+  }
 
-      expect outcome == CommandResult { stdout: values.map(value => "{value}\n").join("") }
-    } else if kept.starts_with("margin,probability") {
-      expect outcome == refusal("t: the table has no endpoints")
-    } else {
-      expect outcome == refusal("t: line 1: a table begins with the line margin,probability")
-    }
+  with_tool(() => {
+    text = table_file.format(table).replace("\n", each("\n", "\r\n"))
+    for size in 1..=text.size { check_cut(table, text[..size]) }
   })
 }
 
