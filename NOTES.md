@@ -13,10 +13,15 @@ None.
    no example is left out.
 7. A fit that fails leaves the old table alone, and no run saves or prints its output into one of its
    own inputs.
-8. `apply` never answers from a table that ends partway through an endpoint's line.
+8. Neither `apply` nor `check` answers from a table that ends partway through an endpoint's line.
 9. Every table that `fit` writes, or has ever written, is accepted whole and gives the same answers
    as before.
 10. A byte-order mark at the start of the weights changes no answer.
+11. `check` counts every example in exactly one bin, and examples with the same probability are always
+    in the same bin.
+12. A table that's checked against the weights and sample that it was fitted from shows a
+    `calibration_error` of `0.000000`, with any number of bins.
+13. The order of the sample's rows never changes the report.
 
 ## Other rules
 - One bad line refuses the whole run, with its file and line number. Nothing is printed or saved.
@@ -30,7 +35,7 @@ None.
 - Neighboring blocks with the same probability are pooled too. A block whose examples all have one
   margin gets one line in the table.
 - A sample needs at least one example. If its labels are all the same, the table is flat.
-- `apply` accepts a table that was written by hand, if its margins strictly rise and it keeps rule 1.
+- A table that was written by hand is accepted, if its margins strictly rise and it keeps rule 1.
 - An endpoint's missing line feed is reported before anything else that's wrong with that line. A
   table that's cut within its header is refused for having no header, or no endpoints.
 - The weights can't be in /dev, /proc or /sys, since the C code opens them by name in its sandbox. A
@@ -38,3 +43,8 @@ None.
 - A run is refused if the shell sends its output to one of its inputs. With `>`, the shell has
   already emptied that file by then.
 - `apply` with no margins prints nothing and succeeds.
+- `check` reads the weights, then the table and then the sample, and reports the first fault.
+- Probabilities share a bin for certain only if they're exactly equal, so two bins can print the
+  same six decimals. A table's `-0` is the same probability as 0.
+- `--max-error` is read as a 64-bit float, like every other number, so digits past about the 16th
+  don't count.
