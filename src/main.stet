@@ -109,6 +109,10 @@ fn score_sample(scorer: Scorer, file: cli.File) -> List<Example> {
     examples.push(Example { margin: scorer.margin(row.features), is_positive: row.is_positive })
   })
 
+  if examples.is_empty() {
+    fail Failure { message: "{file.text()}: the sample has no examples" }
+  }
+
   examples
 }
 
@@ -186,6 +190,12 @@ spec fn is_same_for_c(file: cli.File) -> Bool {
   is_missing or (is_stored and is_in_folder and file.setting().exact_bytes().utf8() is not none)
 }
 
+fn load_scorer(weights: cli.File) -> Scorer {
+  Scorer.load(grants.readable(weights.path())) catch e {
+    fail Failure { message: "{weights.text()}: {e.message}" }
+  }
+}
+
 fn fit(options: Fit) {
   // C is only asked to load weights that it can open by their name, or that aren't there.
   claim before OldScorer.load(_) { is_same_for_c(options.weights) }
@@ -220,15 +230,8 @@ fn fit(options: Fit) {
   refuse_to_overwrite(options.weights, options.out)
   refuse_to_overwrite(options.sample, options.out)
 
-  scorer = Scorer.load(grants.readable(options.weights.path())) catch e {
-    fail Failure { message: "{options.weights.text()}: {e.message}" }
-  }
-
+  scorer = load_scorer(options.weights)
   examples = score_sample(scorer, options.sample)
-  if examples.is_empty() {
-    fail Failure { message: "{options.sample.text()}: the sample has no examples" }
-  }
-
   text = table_file.format(pooling.fit(examples))
   io.save_or_print(options.out?.path(), add => add(text))
 }
