@@ -4,8 +4,10 @@ import grants
 import io
 import system
 import ./calibration { Margin, Table }
+import ./checking
 import ./old_scorer { OldScorer }
 import ./pooling { Example }
+import ./report_text
 import ./rows { Problem }
 import ./scorer { Scorer }
 import ./table_file
@@ -13,10 +15,10 @@ import ./table_file
 // Every row that goes to C has had its length checked.
 claim never uses OldScorer.score except [Scorer.margin]
 
-// Only `fit` saves a file, and apart from help, only the two commands print.
+// Only `fit` saves a file, and apart from help, only the three commands print.
 claim never uses files except [files.read, io.save_or_print]
 claim never uses io.save_or_print except [fit]
-claim never uses Stdout except [fit, apply, cli.read, cli.report]
+claim never uses Stdout except [fit, apply, check, cli.read, cli.report]
 
 // Apart from the weights, every input is opened in a way that `spares_every_input` sees.
 claim never uses io.stdin except [io.reader_or_stdin]
@@ -46,6 +48,7 @@ const byte_order_mark = "\u{feff}"
 type Command =
   | fit(Fit)      // score a labeled sample, and write a calibration table
   | apply(Apply)  // print the probability of each margin
+  | check(Check)  // report how well a table matches a labeled sample
 
 data Fit {
   weights: cli.File,  // the scorer's weights
@@ -58,6 +61,12 @@ data Apply {
   margins: cli.File?,  // one margin on each line, or standard input if it's left out
 }
 
+data Check {
+  weights: cli.File,  // the scorer's weights
+  table: cli.File,    // a calibration table
+  sample: cli.File,   // a label and its features on each line
+}
+
 Command is cli.Cli
 
 Fit is cli.Cli {
@@ -65,6 +74,10 @@ Fit is cli.Cli {
 }
 
 Apply is cli.Cli { table as "--table FILE", margins as "MARGINS" }
+
+Check is cli.Cli {
+  weights as "--weights FILE", table as "--table FILE", sample as "SAMPLE"
+}
 
 type Failure { message: Text }
 
@@ -318,13 +331,13 @@ spec fn answers(table: Table, margins: [Margin]) -> [u8] {
   margins.flat_map(margin => "{table.calibrate(margin)}\n".bytes)
 }
 
-fn refuse_shared_input(table: cli.File, margins: cli.File?) {
-  source = margins?.path() else standard_input
+fn refuse_shared_input(table: cli.File, other: cli.File?, role: Str) {
+  source = other?.path() else standard_input
   if not io.is_same_file(table.path(), source) { return }
 
-  // At a terminal, the margins can be typed after the table has been ended.
+  // At a terminal, the other input can be typed after the table has been ended.
   if io.stat(source)?.kind is some(:char_device) { return }
-  fail Failure { message: "{table.text()}: one input can't be both the table and the margins" }
+  fail Failure { message: "{table.text()}: one input can't be both the table and the {role}" }
 }
 
 // Every margin is read first, so that a bad line can't leave half an answer behind.
@@ -340,7 +353,7 @@ fn apply(options: Apply) {
 
   refuse_to_overwrite(options.table, out: none)
   refuse_to_overwrite(options.margins, out: none)
-  refuse_shared_input(options.table, options.margins)
+  refuse_shared_input(options.table, options.margins, role: "margins")
 
   table = read_table(options.table)
   margins = read_margins(options.margins)
@@ -355,12 +368,27 @@ fn print_answers(table: Table, margins: [Margin]) {
   })
 }
 
+fn check(options: Check) {
+  refuse_unreachable_weights(options.weights)
+  refuse_to_overwrite(options.weights, out: none)
+  refuse_to_overwrite(options.table, out: none)
+  refuse_to_overwrite(options.sample, out: none)
+  refuse_shared_input(options.table, options.sample, role: "sample")
+
+  scorer = load_scorer(options.weights)
+  table = read_table(options.table)
+  examples = score_sample(scorer, options.sample)
+  text = report_text.format(checking.check(table, examples))
+  io.with_stdout(add => add(text))
+}
+
 fn main() -> u8 {
   command = cli.read<Command>("calibrate") catch e { return cli.report(e) }
   {
     match command {
       :fit(options) => fit(options)
       :apply(options) => apply(options)
+      :check(options) => check(options)
     }
   } catch e {
     message = match e {

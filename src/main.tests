@@ -248,8 +248,72 @@ test "a table may begin with one byte-order mark" with scenarios {
   })
 }
 
+const check_command = "check --weights testdata/weights/two.txt"
+
+fn check_sample(text: Str) -> CommandResult {
+  write_file("sample.csv", text)
+  run_command("{check_command} --table table.csv sample.csv")
+}
+
+test "check reports on a table and a fresh sample" with scenarios {
+  with_tool(() => {
+    sample = "1,2,0.5\n0,0,0\n0,0,2.5\n1,1,0.5\n1,0,0.5\n"
+      + "0,0,1\n1,0.25,0\n1,2,1.5\n0,0.75,0\n1,0,0.25\n"
+    report = """
+      examples,10
+      positives,6
+      below_table,1
+      above_table,1
+      certain_and_wrong,0
+      brier,0.168750
+      baseline_brier,0.240000
+      log_loss,0.473425
+
+      """
+    expect check_sample(sample) == CommandResult { stdout: report }
+  })
+}
+
+test "check refuses a sample just as fit does" with scenarios {
+  with_tool(() => {
+    expect check_sample("1,2,1.5\n0,0,1.5\n0,0.25,0\n1,1,2.5\n\n1,2\n")
+      == refusal("sample.csv: line 6: expected 2 features, but found 1")
+
+    sample = each("", "\n", "1,1e308,0\n", "2,0,0\n", "{sample_text}1,x,0\n")
+    expect check_sample(sample).exit_code == 1
+    expect check_sample(sample) == fit_sample(sample)
+  })
+}
+
+test "check refuses bad weights just as fit does" with scenarios {
+  with_tool(() => {
+    expect run_command("check --weights testdata/weights/nan.txt --table table.csv sample.csv")
+      == refusal("testdata/weights/nan.txt: line 3: expected one finite weight")
+  })
+}
+
+test "check refuses a table just as apply does" with scenarios {
+  with_tool(() => {
+    command = "{check_command} --table t sample.csv"
+    expect run_command(command) == refusal("t: no such file or folder")
+    write_file("t", "margin,probability\n-1,0\n0,0.")
+    expect run_command(command) == cut_short(3)
+
+    by_apply = apply_table(each("", "1,0.5\n", "{table_text}4,0.9\n", "{table_text}3,1\n"))
+    expect by_apply.exit_code == 1
+    expect run_command(command) == by_apply
+  })
+}
+
+test "one file can't be both the table and the sample" with scenarios {
+  with_tool(() => {
+    expect run_command("{check_command} --table table.csv ./table.csv")
+      == refusal("table.csv: one input can't be both the table and the sample")
+  })
+}
+
 test "a wrong command line exits with 2" with scenarios {
   with_tool(() => {
-    expect run_command(each("", "apply", "train")).exit_code == 2
+    expect run_command(each("", "apply", "train", "{check_command} sample.csv")).exit_code == 2
   })
 }

@@ -21,7 +21,7 @@ fn Block.new(start: Size, end: Size, low: Margin, high: Margin, positives: Size)
   Block { start, end, low, high, positives, probability: share(positives, end - start) }
 }
 
-fn share(part: Size, whole: Size) -> F64 {
+pub fn share(part: Size, whole: Size) -> F64 {
   require 0 < whole, part <= whole
 
   claim 0.0 <= result <= 1.0

@@ -1,0 +1,97 @@
+// Measures how well a table's probabilities match the labels of a sample.
+import ./calibration { Probability, Table }
+import ./pooling { Example }
+
+pub data Report {
+  examples: Size,
+  positives: Size,
+  below_table: Size,
+  above_table: Size,
+  certain_and_wrong: Size,
+  brier: F64,
+  baseline_brier: F64,
+  log_loss: F64,
+}
+
+data Prediction { probability: Probability, is_positive: Bool }
+
+// All the examples that got one probability.
+data Tie { probability: Probability, size: Size, positives: Size } where 0 < size, positives <= size
+
+pub fn check(table: Table, examples: [Example]) -> Report {
+  require not examples.is_empty()
+
+  sorted = sorted_predictions(table, examples)
+  positives = sorted.count(prediction => prediction.is_positive)
+  share = pooling.share(positives, sorted.size)
+  Report {
+    examples: sorted.size,
+    positives,
+    below_table: examples.count(example => example.margin < table.endpoints[0].margin),
+    above_table: examples.count(example => example.margin > table.last().margin),
+    certain_and_wrong: sorted.count(prediction => prediction.is_certain_and_wrong()),
+    brier: mean(sorted, tie => tie.squared_error()),
+    baseline_brier: share * (1.0 - share),
+    log_loss: mean(sorted, tie => tie.log_loss()),
+  }
+}
+
+// A sum of floats depends on their order, so every sum is taken in this one, and not the sample's.
+fn sorted_predictions(table: Table, examples: [Example]) -> List<Prediction> {
+  var predictions = examples.map(example => predict(table, example))
+  predictions.sort_by(prediction => (prediction.probability, prediction.is_positive))
+  predictions
+}
+
+fn predict(table: Table, example: Example) -> Prediction {
+  probability = table.calibrate(example.margin)
+
+  // A table that was written by hand may have -0, which would be printed with its sign.
+  Prediction {
+    probability: if probability == 0.0 { 0.0 } else { probability },
+    is_positive: example.is_positive,
+  }
+}
+
+fn Prediction.is_certain_and_wrong(self) -> Bool {
+  @probability == if @is_positive { 0.0 } else { 1.0 }
+}
+
+// Returns a mean over the examples, given its total for each tie. Adding one number millions of
+// times would round the same way each time, and the error would build up.
+fn mean(sorted: [Prediction], total_for: fn(Tie) -> F64) -> F64 {
+  var total = 0.0, done = 0
+  while done < sorted.size {
+    tie = tie_from(sorted, done)
+    total += total_for(tie)
+    done += tie.size
+  }
+
+  total / F64(sorted.size)
+}
+
+fn tie_from(sorted: [Prediction], start: Size) -> Tie {
+  require start < sorted.size
+
+  probability = sorted[start].probability
+  var end = start + 1
+  while end < sorted.size and sorted[end].probability == probability { end += 1 }
+  positives = sorted[start..end].count(prediction => prediction.is_positive)
+  Tie { probability, size: end - start, positives }
+}
+
+// A label that no example has costs nothing, even if its cost is infinite.
+fn Tie.total(self, per_positive: F64, per_negative: F64) -> F64 {
+  var total = 0.0
+  if @positives > 0 { total += F64(@positives) * per_positive }
+  if @positives < @size { total += F64(@size - @positives) * per_negative }
+  total
+}
+
+fn Tie.squared_error(self) -> F64 {
+  @total(per_positive: (1.0 - @probability).powi(2), per_negative: @probability.powi(2))
+}
+
+fn Tie.log_loss(self) -> F64 {
+  @total(per_positive: -@probability.ln(), per_negative: -(-@probability).log1p())
+}
