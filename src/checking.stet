@@ -2,6 +2,8 @@
 import ./calibration { Probability, Table }
 import ./pooling { Example }
 
+pub type BinCount = Int where 1 <= it <= 1000
+
 pub data Report {
   examples: Size,
   positives: Size,
@@ -11,6 +13,18 @@ pub data Report {
   brier: F64,
   baseline_brier: F64,
   log_loss: F64,
+  calibration_error: F64,
+  bins: List<Bin>,
+}
+
+pub data Bin {
+  lowest: Probability,
+  highest: Probability,
+  examples: Size,
+  positives: Size,
+  predicted: F64,
+  observed: F64,
+  distance: F64,  // between `predicted` and `observed`
 }
 
 data Prediction { probability: Probability, is_positive: Bool }
@@ -18,12 +32,13 @@ data Prediction { probability: Probability, is_positive: Bool }
 // All the examples that got one probability.
 data Tie { probability: Probability, size: Size, positives: Size } where 0 < size, positives <= size
 
-pub fn check(table: Table, examples: [Example]) -> Report {
+pub fn check(table: Table, examples: [Example], bin_count: BinCount) -> Report {
   require not examples.is_empty()
 
   sorted = sorted_predictions(table, examples)
   positives = sorted.count(prediction => prediction.is_positive)
   share = pooling.share(positives, sorted.size)
+  bins = bins_of(sorted, bin_count)
   Report {
     examples: sorted.size,
     positives,
@@ -33,6 +48,8 @@ pub fn check(table: Table, examples: [Example]) -> Report {
     brier: mean(sorted, tie => tie.squared_error()),
     baseline_brier: share * (1.0 - share),
     log_loss: mean(sorted, tie => tie.log_loss()),
+    calibration_error: bins.sum(bin => F64(bin.examples) * bin.distance) / F64(sorted.size),
+    bins,
   }
 }
 
@@ -57,6 +74,47 @@ fn Prediction.is_certain_and_wrong(self) -> Bool {
   @probability == if @is_positive { 0.0 } else { 1.0 }
 }
 
+fn bins_of(sorted: [Prediction], bin_count: BinCount) -> List<Bin> {
+  var bins = List<Bin>(), done = 0
+  while done < sorted.size {
+    end = end_of_bin(sorted, done, bin_count)
+    bins.push(bin_of(sorted[done..end]))
+    done = end
+  }
+
+  bins
+}
+
+// The first example of a tie has as many below it as its position, and the rest go where it does.
+fn end_of_bin(sorted: [Prediction], start: Size, bin_count: BinCount) -> Size {
+  require start < sorted.size
+
+  number = start * bin_count / sorted.size
+  var end = start
+  while end < sorted.size and end * bin_count / sorted.size == number {
+    end += tie_from(sorted, end).size
+  }
+
+  end
+}
+
+fn bin_of(members: [Prediction]) -> Bin {
+  require not members.is_empty()
+
+  lowest = members[0].probability
+  positives = members.count(prediction => prediction.is_positive)
+  Bin {
+    lowest,
+    highest: members[members.size - 1].probability,
+    examples: members.size,
+    positives,
+    // Measuring from the lowest keeps rounding from carrying the mean out of the bin's range.
+    predicted: lowest + mean(members, tie => F64(tie.size) * (tie.probability - lowest)),
+    observed: pooling.share(positives, members.size),
+    distance: mean(members, tie => tie.excess()).abs(),
+  }
+}
+
 // Returns a mean over the examples, given its total for each tie. Adding one number millions of
 // times would round the same way each time, and the error would build up.
 fn mean(sorted: [Prediction], total_for: fn(Tie) -> F64) -> F64 {
@@ -78,6 +136,12 @@ fn tie_from(sorted: [Prediction], start: Size) -> Tie {
   while end < sorted.size and sorted[end].probability == probability { end += 1 }
   positives = sorted[start..end].count(prediction => prediction.is_positive)
   Tie { probability, size: end - start, positives }
+}
+
+// Returns how many more positives were predicted than observed. This form is exactly 0 if the
+// probability is the share that `fit` would give the tie.
+fn Tie.excess(self) -> F64 {
+  F64(@size) * (@probability - pooling.share(@positives, @size))
 }
 
 // A label that no example has costs nothing, even if its cost is infinite.

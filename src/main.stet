@@ -4,7 +4,7 @@ import grants
 import io
 import system
 import ./calibration { Margin, Table }
-import ./checking
+import ./checking { BinCount }
 import ./old_scorer { OldScorer }
 import ./pooling { Example }
 import ./report_text
@@ -62,9 +62,10 @@ data Apply {
 }
 
 data Check {
-  weights: cli.File,  // the scorer's weights
-  table: cli.File,    // a calibration table
-  sample: cli.File,   // a label and its features on each line
+  weights: cli.File,    // the scorer's weights
+  table: cli.File,      // a calibration table
+  bins: BinCount = 10,  // how many bins of equal counts to aim for
+  sample: cli.File,     // a label and its features on each line
 }
 
 Command is cli.Cli
@@ -76,7 +77,7 @@ Fit is cli.Cli {
 Apply is cli.Cli { table as "--table FILE", margins as "MARGINS" }
 
 Check is cli.Cli {
-  weights as "--weights FILE", table as "--table FILE", sample as "SAMPLE"
+  weights as "--weights FILE", table as "--table FILE", bins as "--bins N", sample as "SAMPLE"
 }
 
 type Failure { message: Text }
@@ -378,7 +379,7 @@ fn check(options: Check) {
   scorer = load_scorer(options.weights)
   table = read_table(options.table)
   examples = score_sample(scorer, options.sample)
-  text = report_text.format(checking.check(table, examples))
+  text = report_text.format(checking.check(table, examples, options.bins))
   io.with_stdout(add => add(text))
 }
 

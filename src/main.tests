@@ -250,9 +250,20 @@ test "a table may begin with one byte-order mark" with scenarios {
 
 const check_command = "check --weights testdata/weights/two.txt"
 
-fn check_sample(text: Str) -> CommandResult {
+fn check_sample(text: Str, options: Str = "") -> CommandResult {
   write_file("sample.csv", text)
-  run_command("{check_command} --table table.csv sample.csv")
+  run_command("{check_command} --table table.csv {options} sample.csv")
+}
+
+// The values of the summary have spaces between them.
+fn printed_report(summary: Str, bins: [Str]) -> Text {
+  names = "examples positives below_table above_table certain_and_wrong "
+    + "brier baseline_brier log_loss calibration_error"
+  values = summary.words().list()
+
+  var text = ""
+  for at, name in names.words().list() { text.add("{name},{values[at]}\n") }
+  "{text}\nlowest,highest,examples,positives,predicted,observed\n{bins.join("\n")}\n"
 }
 
 test "check reports on a table and a fresh sample" with scenarios {
@@ -268,9 +279,62 @@ test "check reports on a table and a fresh sample" with scenarios {
       brier,0.168750
       baseline_brier,0.240000
       log_loss,0.473425
+      calibration_error,0.175000
+
+      lowest,highest,examples,positives,predicted,observed
+      0.000000,0.250000,2,0,0.125000,0.000000
+      0.500000,0.500000,4,3,0.500000,0.750000
+      0.750000,0.750000,2,1,0.750000,0.500000
+      1.000000,1.000000,2,2,1.000000,1.000000
 
       """
-    expect check_sample(sample) == CommandResult { stdout: report }
+    expect check_sample(sample, "--bins 5") == CommandResult { stdout: report }
+  })
+}
+
+test "a perfect score is printed without a minus sign" with scenarios {
+  with_tool(() => {
+    report = printed_report("2 2 0 1 0 0.000000 0.000000 0.000000 0.000000", [
+      "1.000000,1.000000,2,2,1.000000,1.000000",
+    ])
+    expect check_sample("1,2,1.5\n1,9,0\n", "--bins 1") == CommandResult { stdout: report }
+  })
+}
+
+test "a table's -0 is printed without its sign" with scenarios {
+  with_tool(() => {
+    write_file("table.csv", "margin,probability\n0,-0\n1,0\n2,-0\n")
+    report = printed_report("3 1 1 1 1 0.333333 0.222222 inf 0.333333", [
+      "0.000000,0.000000,3,1,0.000000,0.333333",
+    ])
+    expect check_sample("0,0,1\n1,0.25,0\n0,9,0\n") == CommandResult { stdout: report }
+  })
+}
+
+test "check aims for 10 bins unless it's told otherwise" with scenarios {
+  with_tool(() => {
+    sample = List.filled_by(30, at => "0,0,{1.5 - F64(at) / 32.0}\n").join("")
+    expect check_sample(sample).stdout.lines().size == 11 + 10
+    expect check_sample(sample, "--bins 1000").stdout.lines().size == 11 + 30
+  })
+}
+
+test "a bad number of bins exits with 2" with scenarios {
+  with_tool(() => {
+    outcome = check_sample(sample_text, "--bins={each("0", "1001", "-1", "2.5", "x", "")}")
+    expect (outcome.exit_code, outcome.stdout) == (2, "")
+  })
+}
+
+test "a table that fit saved has no calibration error on its own sample" (
+  sample: SmallSample,
+  bins: BinCount,
+) with scenarios {
+  with_tool(() => {
+    rows_text = sample.map(((label, step)) => "{Int(label)},0,{F64(step) / 3.0}\n").join("")
+    expect fit_sample(rows_text) == CommandResult {}
+    expect check_sample(rows_text, "--bins {bins}").stdout.lines()[8]
+      == "calibration_error,0.000000"
   })
 }
 

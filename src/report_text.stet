@@ -1,8 +1,8 @@
 // The text of the report that `check` prints.
-import ./checking { Report }
+import ./checking { Bin, Report }
 
 pub fn format(report: Report) -> Text {
-  """
+  summary = """
     examples,{report.examples}
     positives,{report.positives}
     below_table,{report.below_table}
@@ -11,8 +11,16 @@ pub fn format(report: Report) -> Text {
     brier,{decimal(report.brier)}
     baseline_brier,{decimal(report.baseline_brier)}
     log_loss,{decimal(report.log_loss)}
-
+    calibration_error,{decimal(report.calibration_error)}
     """
+
+  bins = report.bins.map(format_bin).join("")
+  "{summary}\n\nlowest,highest,examples,positives,predicted,observed\n{bins}"
+}
+
+fn format_bin(bin: Bin) -> Text {
+  range = "{decimal(bin.lowest)},{decimal(bin.highest)}"
+  "{range},{bin.examples},{bin.positives},{decimal(bin.predicted)},{decimal(bin.observed)}\n"
 }
 
 fn decimal(value: F64) -> Text {
