@@ -62,11 +62,14 @@ data Apply {
 }
 
 data Check {
-  weights: cli.File,    // the scorer's weights
-  table: cli.File,      // a calibration table
-  bins: BinCount = 10,  // how many bins of equal counts to aim for
-  sample: cli.File,     // a label and its features on each line
+  weights: cli.File,       // the scorer's weights
+  table: cli.File,         // a calibration table
+  bins: BinCount = 10,     // how many bins of equal counts to aim for
+  max_error: ErrorLimit?,  // exit with 3 if the calibration error is above this
+  sample: cli.File,        // a label and its features on each line
 }
+
+type ErrorLimit = F64 where 0.0 <= it <= 1.0
 
 Command is cli.Cli
 
@@ -77,7 +80,11 @@ Fit is cli.Cli {
 Apply is cli.Cli { table as "--table FILE", margins as "MARGINS" }
 
 Check is cli.Cli {
-  weights as "--weights FILE", table as "--table FILE", bins as "--bins N", sample as "SAMPLE"
+  weights as "--weights FILE",
+  table as "--table FILE",
+  bins as "--bins N",
+  max_error as "--max-error E",
+  sample as "SAMPLE"
 }
 
 type Failure { message: Text }
@@ -369,7 +376,8 @@ fn print_answers(table: Table, margins: [Margin]) {
   })
 }
 
-fn check(options: Check) {
+// Returns the exit code.
+fn check(options: Check) -> u8 {
   refuse_unreachable_weights(options.weights)
   refuse_to_overwrite(options.weights, out: none)
   refuse_to_overwrite(options.table, out: none)
@@ -379,8 +387,16 @@ fn check(options: Check) {
   scorer = load_scorer(options.weights)
   table = read_table(options.table)
   examples = score_sample(scorer, options.sample)
-  text = report_text.format(checking.check(table, examples, options.bins))
+  report = checking.check(table, examples, options.bins)
+  text = report_text.format(report)
   io.with_stdout(add => add(text))
+
+  if options.max_error is some(limit) and report_text.is_error_above(report, limit) {
+    error = system.unquoted_line(report_text.decimal(report.calibration_error))
+    return io.report(3, "calibrate: the calibration error of {error} is above the limit of {limit}")
+  }
+
+  0
 }
 
 fn main() -> u8 {
@@ -389,7 +405,7 @@ fn main() -> u8 {
     match command {
       :fit(options) => fit(options)
       :apply(options) => apply(options)
-      :check(options) => check(options)
+      :check(options) => return check(options)
     }
   } catch e {
     message = match e {

@@ -319,9 +319,57 @@ test "check aims for 10 bins unless it's told otherwise" with scenarios {
   })
 }
 
-test "a bad number of bins exits with 2" with scenarios {
+test "an error above the limit exits with 3, after the whole report" with scenarios {
   with_tool(() => {
-    outcome = check_sample(sample_text, "--bins={each("0", "1001", "-1", "2.5", "x", "")}")
+    sample = "1,0,5.5\n0,4,0\n0,0,1.5\n1,1,0.5\n0,0,0\n"
+    report = printed_report("5 2 1 1 2 0.462500 0.240000 inf 0.250000", [
+      "0.000000,0.500000,3,1,0.166667,0.333333", "0.750000,1.000000,2,1,0.875000,0.500000",
+    ])
+    expect check_sample(sample, "--bins 2 --max-error 0.1") == CommandResult {
+      exit_code: 3,
+      stdout: report,
+      stderr: "calibrate: the calibration error of 0.250000 is above the limit of 0.1\n",
+    }
+
+    expect check_sample(sample, "--bins 2 {each("", "--max-error 0.25", "--max-error 1")}")
+      == CommandResult { stdout: report }
+  })
+}
+
+test "a table meets a limit of 0 on its own sample" with scenarios {
+  with_tool(() => {
+    report = printed_report("4 2 0 0 0 0.125000 0.250000 0.346574 0.000000", [
+      "0.000000,0.000000,1,0,0.000000,0.000000",
+      "0.500000,0.500000,2,1,0.500000,0.500000",
+      "1.000000,1.000000,1,1,1.000000,1.000000",
+    ])
+    expect check_sample(sample_text, "--max-error 0") == CommandResult { stdout: report }
+  })
+}
+
+test "the limit is compared with the error as it's printed" with scenarios {
+  with_tool(() => {
+    // An error of 1/3 is rounded down.
+    write_file("table.csv", "margin,probability\r\n7,0.5\r\n")
+    sample = "\u{feff}1,0,0\r\n\r\n1,1,0\r\n1,2,0\r\n1,3.25,0\r\n1,4,0\r\n0,5,0"
+    report = printed_report("6 5 3 2 0 0.250000 0.138889 0.693147 0.333333", [
+      "0.500000,0.500000,6,5,0.500000,0.833333",
+    ])
+    expect check_sample(sample, "--bins 1000 --max-error 0.333333")
+      == CommandResult { stdout: report }
+    expect check_sample(sample, "--max-error 0.3333329").exit_code == 3
+
+    // An error of 1/6 is rounded up.
+    expect check_sample("1,0,0\n1,0,0\n0,0,0\n", "--max-error 0.1666669").exit_code == 3
+    expect check_sample("1,0,0\n1,0,0\n0,0,0\n", "--max-error 0.166667").exit_code == 0
+  })
+}
+
+test "a bad number of bins or a bad limit exits with 2" with scenarios {
+  with_tool(() => {
+    options = ["0", "1001", "-1", "2.5", "x", ""].map(bins => "--bins={bins}")
+      + ["-0.1", "1.000001", "nan", "inf", "x", ""].map(limit => "--max-error={limit}")
+    outcome = check_sample(sample_text, each(options))
     expect (outcome.exit_code, outcome.stdout) == (2, "")
   })
 }

@@ -23,7 +23,13 @@ fn format_bin(bin: Bin) -> Text {
   "{range},{bin.examples},{bin.positives},{decimal(bin.predicted)},{decimal(bin.observed)}\n"
 }
 
-fn decimal(value: F64) -> Text {
+// The alarm goes by the printed error, so that it never disagrees with the report.
+pub fn is_error_above(report: Report, limit: F64) -> Bool {
+  printed = decimal(report.calibration_error).to_float() else panic("the error is finite")
+  printed > limit
+}
+
+pub fn decimal(value: F64) -> Text {
   if value == F64.infinity() { "inf" } else { value.to_fixed(6) }
 }
 
