@@ -1,5 +1,5 @@
 #!/bin/sh
-# Fits and applies a table at a realistic size, and checks the answers against margins from awk.
+# Fits, applies and checks a table at a realistic size. The margins for apply come from awk.
 set -eu
 
 # Every weight and feature is a multiple of 1/64, so awk's margins are exactly those of C.
@@ -37,6 +37,11 @@ awk -F, 'NR > 1 {
   margin = $1
   probability = $2
 }' table.csv
+
+# The table has no calibration error on its own sample, and the order of the rows doesn't matter.
+"$PROGRAM" check --weights weights.txt --table table.csv --max-error 0 sample.csv > report
+grep -qx 'calibration_error,0.000000' report
+sort sample.csv | "$PROGRAM" check --weights weights.txt --table table.csv /dev/stdin | diff report -
 
 # A table that takes many reads is accepted whole, and refused without its last byte.
 awk 'BEGIN { print "margin,probability"; for (i = 0; i < 500000; i++) print i "," (i > 0) }' > long.csv

@@ -66,6 +66,9 @@ expect_input_kept weights.txt 'fit --weights weights.txt sample.csv'
 expect_input_kept table.csv 'apply --table table.csv margins'
 expect_input_kept margins 'apply --table table.csv margins'
 expect_input_kept margins 'apply --table table.csv < margins'
+for input in weights.txt table.csv sample.csv; do
+  expect_input_kept "$input" 'check --weights weights.txt --table table.csv sample.csv'
+done
 
 # With `>`, the shell has already emptied the input. That's reported, and not taken for no margins.
 cp margins emptied
@@ -92,6 +95,31 @@ for inputs in /dev/stdin /dev/fd/0 '/dev/stdin /dev/stdin' '/dev/fd/3 3<&0' 'fif
   diff /dev/null out
 done
 
+# Nor can it give both the table and the sample.
+for inputs in '/dev/stdin /dev/stdin' '/dev/fd/0 /dev/stdin' 'fifo fifo' 'table.csv table_link'; do
+  cat table.csv |
+    expect_exit 1 timeout 60 sh -c "\"\$PROGRAM\" check --weights weights.txt --table $inputs"
+  expect_text err "${inputs%% *}: one input can't be both the table and the sample"
+  diff /dev/null out
+done
+
+# Either one may be a pipe, or they may be two pipes.
+"$PROGRAM" check --weights weights.txt --table table.csv sample.csv > report
+expect_text report 'log_loss,0.346574'
+cat table.csv | "$PROGRAM" check --weights weights.txt --table /dev/stdin sample.csv | diff report -
+cat sample.csv | "$PROGRAM" check --weights weights.txt --table table.csv /dev/stdin | diff report -
+cat table.csv | {
+  cat sample.csv | "$PROGRAM" check --weights weights.txt --table /dev/fd/3 /dev/stdin
+} 3<&0 | diff report -
+
+# In a job's log, the alarm comes after the report. A report that's lost isn't taken for drift.
+echo 0,9,0 > drifted.csv
+alarm='"$PROGRAM" check --weights weights.txt --table table.csv --max-error 0.5 drifted.csv'
+expect_exit 3 sh -c "$alarm 2>&1"
+tail -n 1 out | grep -q 'above the limit'
+expect_exit 1 sh -c "$alarm > /dev/full"
+expect_text err 'the disk is full'
+
 # A separate list of margins may be empty.
 : > no_margins
 cat table.csv | expect_exit 0 "$PROGRAM" apply --table /dev/stdin no_margins
@@ -105,11 +133,13 @@ head -c 28 table.csv | expect_exit 1 "$PROGRAM" apply --table /dev/stdin margins
 expect_text err '/dev/stdin: line 3: the table may have been cut short'
 diff /dev/null out
 
-# Runs fit with the weights $1, and expects it to refuse them with the message $2.
+# Runs fit and check with the weights $1, and expects each to refuse them with the message $2.
 expect_weights_refused() {
-  expect_exit 1 timeout 20 "$PROGRAM" fit --weights "$1" sample.csv
-  expect_text err "$2"
-  diff /dev/null out
+  for command in fit 'check --table table.csv'; do
+    expect_exit 1 timeout 20 "$PROGRAM" $command --weights "$1" sample.csv
+    expect_text err "$2"
+    diff /dev/null out
+  done
 }
 
 not_ordinary='the weights must be an ordinary file'

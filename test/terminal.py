@@ -1,17 +1,27 @@
 #!/usr/bin/env python3
-# Types a table and then its margins at one terminal, which the simulated machine can't do.
+# Types a table and then another input at one terminal, which the simulated machine can't do.
 import os
 import pty
 import subprocess
+from pathlib import Path
 
-keyboard, terminal = pty.openpty()
-end_of_input = b"\x04"  # Ctrl-D
-os.write(keyboard, b"margin,probability\n-1,0\n1,1\n" + end_of_input + b"0\n9\n" + end_of_input)
+END_OF_INPUT = b"\x04"  # Ctrl-D
 
-run = subprocess.run(
-    [os.environ["PROGRAM"], "apply", "--table", "/dev/stdin"],
-    stdin=terminal,
-    capture_output=True,
-    timeout=60,
-)
-assert (run.returncode, run.stdout, run.stderr) == (0, b"0.5\n1\n", b""), run
+
+def run_at_terminal(command, second_input):
+    keyboard, terminal = pty.openpty()
+    table = b"margin,probability\n-1,0\n1,1\n"
+    os.write(keyboard, table + END_OF_INPUT + second_input + END_OF_INPUT)
+    run = subprocess.run(
+        [os.environ["PROGRAM"], *command.split()], stdin=terminal, capture_output=True, timeout=60
+    )
+    assert (run.returncode, run.stderr) == (0, b""), run
+    return run.stdout
+
+
+answers = run_at_terminal("apply --table /dev/stdin", b"0\n9\n")
+assert answers == b"0.5\n1\n", answers
+
+Path("weights").write_text("bias 0\n1\n")
+report = run_at_terminal("check --weights weights --table /dev/stdin /dev/stdin", b"1,0\n")
+assert report.endswith(b"\n0.500000,0.500000,1,1,0.500000,1.000000\n"), report
