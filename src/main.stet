@@ -378,6 +378,38 @@ fn print_answers(table: Table, margins: [Margin]) {
 
 // Returns the exit code.
 fn check(options: Check) -> u8 {
+  claim before OldScorer.load(_) { is_same_for_c(options.weights) }
+
+  // The report is never printed into an input.
+  claim never uses Stdout except [io.with_stdout]
+  claim before io.with_stdout(_) {
+    spares(options.weights.path(), standard_output) and spares_every_input(standard_output)
+  }
+
+  // It's about the table that was read and all that was scored, in the bins that were asked for.
+  claim before checking.check(table, sample, bin_count) {
+    (last read_table returned parsed and identical(table, parsed))
+      and (last score_sample returned scored and identical(sample, scored))
+      and bin_count == options.bins
+  }
+
+  claim before report_text.format(report) {
+    last checking.check returned checked and identical(report, checked)
+  }
+
+  // Alarm or not, just the report's whole text is printed, and nothing until that has been made.
+  claim before io.with_stdout(_) { report_text.format returned _ }
+  claim if succeeds {
+    any report_text.format returned formatted { io.printed() == formatted.bytes }
+  }
+
+  claim if succeeds {
+    any checking.check returned checked {
+      is_alarm = options.max_error is some(limit) and report_text.is_error_above(checked, limit)
+      result == if is_alarm { 3 } else { 0 }
+    }
+  }
+
   refuse_unreachable_weights(options.weights)
   refuse_to_overwrite(options.weights, out: none)
   refuse_to_overwrite(options.table, out: none)
