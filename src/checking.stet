@@ -1,4 +1,6 @@
 // Measures how well a table's probabilities match the labels of a sample.
+part proofs/checking
+
 import ./calibration { Probability, Table }
 import ./pooling { Example }
 
@@ -35,10 +37,19 @@ data Tie { probability: Probability, size: Size, positives: Size } where 0 < siz
 pub fn check(table: Table, examples: [Example], bin_count: BinCount) -> Report {
   require not examples.is_empty()
 
+  claim never panics
+  claim terminates
+
+  spec predictions = predictions_of(table, examples)
+  claim result.examples == examples.size
+  claim result.positives == examples.count(example => example.is_positive)
+  claim is_binned(result.bins, predictions, bin_count)
+
   sorted = sorted_predictions(table, examples)
   positives = sorted.count(prediction => prediction.is_positive)
   share = pooling.share(positives, sorted.size)
   bins = bins_of(sorted, bin_count)
+  proof binning_ignores_order(bins, sorted, predictions, bin_count)
   Report {
     examples: sorted.size,
     positives,
@@ -53,14 +64,92 @@ pub fn check(table: Table, examples: [Example], bin_count: BinCount) -> Report {
   }
 }
 
+// The order of the sample changes nothing in the report, not even a rounding error.
+pub proof fn order_is_ignored(
+  table: Table,
+  examples: [Example],
+  reordered: [Example],
+  bin_count: BinCount,
+) {
+  require not examples.is_empty(), is_permutation(reordered, examples)
+
+  claim identical(check(table, reordered, bin_count), check(table, examples, bin_count))
+
+  sorting_ignores_order(table, examples, reordered)
+}
+
+spec fn predictions_of(table: Table, examples: [Example]) -> [Prediction] {
+  examples.map(example => predict(table, example))
+}
+
+spec fn is_binned(bins: [Bin], predictions: [Prediction], bin_count: Int) -> Bool {
+  // Each example is in exactly one bin, which depends only on its probability, and is counted once.
+  (every prediction in predictions { bins.count(bin => bin.holds(prediction)) == 1 })
+    and bins.sum(bin => bin.examples) == predictions.size
+    and (every bin in bins { describes(bin, predictions, bin_count) })
+    and is_rising(bins, predictions, bin_count)
+}
+
+spec fn Bin.holds(self, prediction: Prediction) -> Bool {
+  @lowest <= prediction.probability <= @highest
+}
+
+// Whether the bin's ends and counts are those of its examples, which all have one bin number.
+spec fn describes(bin: Bin, predictions: [Prediction], bin_count: Int) -> Bool {
+  bin.lowest <= bin.highest
+    and (any prediction in predictions { prediction.probability == bin.lowest })
+    and (any prediction in predictions { prediction.probability == bin.highest })
+    and bin.examples == predictions.count(prediction => bin.holds(prediction))
+    and bin.positives
+      == predictions.count(prediction => bin.holds(prediction) and prediction.is_positive)
+    and bin_number(bin.lowest, predictions, bin_count)
+      == bin_number(bin.highest, predictions, bin_count)
+}
+
+// Whether the lowest bin comes first, and no bin number is split between two.
+spec fn is_rising(bins: [Bin], predictions: [Prediction], bin_count: Int) -> Bool {
+  every at in 1..bins.size {
+    bins[at - 1].highest < bins[at].lowest
+      and bin_number(bins[at - 1].highest, predictions, bin_count)
+        < bin_number(bins[at].lowest, predictions, bin_count)
+  }
+}
+
+spec fn bin_number(probability: F64, predictions: [Prediction], bin_count: Int) -> Int {
+  if predictions.size == 0 { return 0 }
+  predictions.count(other => other.probability < probability) * bin_count / predictions.size
+}
+
+spec fn is_sorted(predictions: [Prediction]) -> Bool {
+  every later in 0..predictions.size {
+    every earlier in 0..later {
+      predictions[earlier].probability <= predictions[later].probability
+    }
+  }
+}
+
+// Whether cutting the list at this position leaves every tie whole.
+spec fn is_between_ties(sorted: [Prediction], at: Int) -> Bool {
+  at == 0
+    or at == sorted.size
+    or (0 < at < sorted.size and sorted[at - 1].probability < sorted[at].probability)
+}
+
 // A sum of floats depends on their order, so every sum is taken in this one, and not the sample's.
 fn sorted_predictions(table: Table, examples: [Example]) -> List<Prediction> {
+  claim is_permutation(result, predictions_of(table, examples)) and is_sorted(result)
+  claim result.sorted((a, b) => comes_before(a, b))
+
   var predictions = examples.map(example => predict(table, example))
   predictions.sort_by(prediction => (prediction.probability, prediction.is_positive))
   predictions
 }
 
 fn predict(table: Table, example: Example) -> Prediction {
+  claim result.probability == table.calibrate(example.margin)
+  claim result.is_positive == example.is_positive
+  claim not identical(result.probability, -0.0)
+
   probability = table.calibrate(example.margin)
 
   // A table that was written by hand may have -0, which would be printed with its sign.
@@ -75,10 +164,19 @@ fn Prediction.is_certain_and_wrong(self) -> Bool {
 }
 
 fn bins_of(sorted: [Prediction], bin_count: BinCount) -> List<Bin> {
+  proved require is_sorted(sorted)
+
+  claim is_binned(result, sorted, bin_count)
+
   var bins = List<Bin>(), done = 0
   while done < sorted.size {
+    invariant is_binned_up_to(done, bins, sorted, bin_count)
+    decreases sorted.size - done
+
     end = end_of_bin(sorted, done, bin_count)
-    bins.push(bin_of(sorted[done..end]))
+    bin = bin_of(sorted[done..end])
+    proof bin_is_next(bin, done, end, bins, sorted, bin_count)
+    bins.push(bin)
     done = end
   }
 
@@ -88,10 +186,18 @@ fn bins_of(sorted: [Prediction], bin_count: BinCount) -> List<Bin> {
 // The first example of a tie has as many below it as its position, and the rest go where it does.
 fn end_of_bin(sorted: [Prediction], start: Size, bin_count: BinCount) -> Size {
   require start < sorted.size
+  proved require is_sorted(sorted), is_between_ties(sorted, start)
+
+  claim spans_a_bin(start, result, sorted, bin_count)
 
   number = start * bin_count / sorted.size
   var end = start
   while end < sorted.size and end * bin_count / sorted.size == number {
+    invariant start <= end <= sorted.size and is_between_ties(sorted, end)
+    invariant end == start or bin_number(sorted[end - 1].probability, sorted, bin_count) == number
+    decreases sorted.size - end
+
+    proof position_is_rank(sorted, end)
     end += tie_from(sorted, end).size
   }
 
@@ -100,6 +206,8 @@ fn end_of_bin(sorted: [Prediction], start: Size, bin_count: BinCount) -> Size {
 
 fn bin_of(members: [Prediction]) -> Bin {
   require not members.is_empty()
+
+  claim sums_up(result, members)
 
   lowest = members[0].probability
   positives = members.count(prediction => prediction.is_positive)
@@ -130,6 +238,16 @@ fn mean(sorted: [Prediction], total_for: fn(Tie) -> F64) -> F64 {
 
 fn tie_from(sorted: [Prediction], start: Size) -> Tie {
   require start < sorted.size
+
+  claim start + result.size <= sorted.size
+  claim every prediction in sorted[start..start + result.size] {
+    prediction.probability == result.probability
+  }
+
+  claim start + result.size == sorted.size
+    or sorted[start + result.size].probability != result.probability
+  claim result.positives
+    == sorted[start..start + result.size].count(prediction => prediction.is_positive)
 
   probability = sorted[start].probability
   var end = start + 1

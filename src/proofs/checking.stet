@@ -1,0 +1,123 @@
+// Lemmas for the claims in checking.stet.
+part of checking
+
+proof fn position_is_rank(sorted: [Prediction], at: Int) {
+  require is_sorted(sorted), 0 <= at < sorted.size, is_between_ties(sorted, at)
+
+  claim sorted.count(other => other.probability < sorted[at].probability) == at
+
+  prove sorted[..at].count(other => other.probability < sorted[at].probability) == at
+  prove sorted[at..].count(other => other.probability < sorted[at].probability) == 0
+}
+
+// Whether `start..end` holds all the examples of one bin number, and no others.
+spec fn spans_a_bin(start: Int, end: Int, sorted: [Prediction], bin_count: Int) -> Bool {
+  0 <= start < end <= sorted.size
+    and is_between_ties(sorted, start)
+    and is_between_ties(sorted, end)
+    and bin_number(sorted[end - 1].probability, sorted, bin_count)
+      == start * bin_count / sorted.size
+    and (end == sorted.size or start * bin_count / sorted.size < end * bin_count / sorted.size)
+}
+
+spec fn sums_up(bin: Bin, members: [Prediction]) -> Bool {
+  bin.examples == members.size > 0
+    and bin.lowest == members[0].probability
+    and bin.highest == members[members.size - 1].probability
+    and bin.positives == members.count(prediction => prediction.is_positive)
+}
+
+// Whether the bins are those of the first `done` examples.
+spec fn is_binned_up_to(done: Int, bins: [Bin], sorted: [Prediction], bin_count: Int) -> Bool {
+  0 <= done <= sorted.size
+    and is_between_ties(sorted, done)
+    and bins.sum(bin => bin.examples) == done
+    and (every at in 0..sorted.size { bins.count(bin => bin.holds(sorted[at])) == Int(at < done) })
+    and (every bin in bins { describes(bin, sorted, bin_count) })
+    and is_rising(bins, sorted, bin_count)
+    and (bins.size == 0
+      or done == sorted.size
+      or (bins[bins.size - 1].highest < sorted[done].probability
+        and bin_number(bins[bins.size - 1].highest, sorted, bin_count)
+          < done * bin_count / sorted.size))
+}
+
+proof fn bin_is_next(
+  bin: Bin,
+  start: Int,
+  end: Int,
+  bins: [Bin],
+  sorted: [Prediction],
+  bin_count: Int,
+) {
+  require is_sorted(sorted), is_binned_up_to(start, bins, sorted, bin_count)
+  require spans_a_bin(start, end, sorted, bin_count), sums_up(bin, sorted[start..end])
+
+  claim is_binned_up_to(end, bins + [bin], sorted, bin_count)
+
+  position_is_rank(sorted, start)
+  prove every at in 0..sorted.size { bin.holds(sorted[at]) == (start <= at < end) }
+  bin_counts_its_slice(bin, start, end, sorted)
+  prove bin.lowest == sorted[start].probability and bin.highest == sorted[end - 1].probability
+  prove bin_number(bin.lowest, sorted, bin_count) == start * bin_count / sorted.size
+  prove bin_number(bin.highest, sorted, bin_count) == start * bin_count / sorted.size
+  prove describes(bin, sorted, bin_count)
+}
+
+proof fn bin_counts_its_slice(bin: Bin, start: Int, end: Int, sorted: [Prediction]) {
+  require 0 <= start < end <= sorted.size, sums_up(bin, sorted[start..end])
+  require every at in 0..sorted.size { bin.holds(sorted[at]) == (start <= at < end) }
+
+  claim bin.examples == sorted.count(prediction => bin.holds(prediction))
+  claim bin.positives
+    == sorted.count(prediction => bin.holds(prediction) and prediction.is_positive)
+
+  prove sorted[..start].count(prediction => bin.holds(prediction)) == 0
+  prove sorted[end..].count(prediction => bin.holds(prediction)) == 0
+  prove sorted[start..end].count(prediction => bin.holds(prediction)) == end - start
+  prove sorted[..start].count(prediction => bin.holds(prediction) and prediction.is_positive) == 0
+  prove sorted[end..].count(prediction => bin.holds(prediction) and prediction.is_positive) == 0
+  prove sorted[start..end].count(prediction => bin.holds(prediction) and prediction.is_positive)
+    == bin.positives
+}
+
+proof fn binning_ignores_order(
+  bins: [Bin],
+  sorted: [Prediction],
+  predictions: [Prediction],
+  bin_count: Int,
+) {
+  require is_permutation(sorted, predictions), is_binned(bins, sorted, bin_count)
+
+  claim is_binned(bins, predictions, bin_count)
+
+  prove every probability: F64 {
+    bin_number(probability, sorted, bin_count) == bin_number(probability, predictions, bin_count)
+  }
+}
+
+spec fn comes_before(a: Prediction, b: Prediction) -> Bool {
+  a.probability < b.probability
+    or (a.probability == b.probability and not a.is_positive and b.is_positive)
+}
+
+// Without -0, predictions that tie in the sort are the same, so there's only one sorted order.
+proof fn sorting_ignores_order(table: Table, examples: [Example], reordered: [Example]) {
+  require is_permutation(reordered, examples)
+
+  claim identical(sorted_predictions(table, reordered), sorted_predictions(table, examples))
+
+  permutation_map(reordered, examples, example => predict(table, example))
+  (first, second) = (sorted_predictions(table, reordered), sorted_predictions(table, examples))
+  prove is_permutation(first, second)
+  prove every prediction in predictions_of(table, examples) {
+    not identical(prediction.probability, -0.0)
+  }
+
+  prove every prediction in second { not identical(prediction.probability, -0.0) }
+  prove every at in 1..second.size {
+    comes_before(second[at - 1], second[at]) or identical(second[at - 1], second[at])
+  }
+
+  permutation_sorted(first, second, (a, b) => comes_before(a, b))
+}
