@@ -44,12 +44,14 @@ pub fn check(table: Table, examples: [Example], bin_count: BinCount) -> Report {
   claim result.examples == examples.size
   claim result.positives == examples.count(example => example.is_positive)
   claim is_binned(result.bins, predictions, bin_count)
+  claim if is_calibrated(predictions) { identical(result.calibration_error, 0.0) }
 
   sorted = sorted_predictions(table, examples)
   positives = sorted.count(prediction => prediction.is_positive)
   share = pooling.share(positives, sorted.size)
   bins = bins_of(sorted, bin_count)
   proof binning_ignores_order(bins, sorted, predictions, bin_count)
+  proof if is_calibrated(predictions) { calibration_ignores_order(sorted, predictions) }
   Report {
     examples: sorted.size,
     positives,
@@ -59,7 +61,7 @@ pub fn check(table: Table, examples: [Example], bin_count: BinCount) -> Report {
     brier: mean(sorted, tie => tie.squared_error()),
     baseline_brier: share * (1.0 - share),
     log_loss: mean(sorted, tie => tie.log_loss()),
-    calibration_error: bins.sum(bin => F64(bin.examples) * bin.distance) / F64(sorted.size),
+    calibration_error: total_distance(bins) / F64(sorted.size),
     bins,
   }
 }
@@ -76,6 +78,38 @@ pub proof fn order_is_ignored(
   claim identical(check(table, reordered, bin_count), check(table, examples, bin_count))
 
   sorting_ignores_order(table, examples, reordered)
+}
+
+// A table never raises the alarm on the sample that it was fitted to.
+pub proof fn fitted_table_has_no_error(examples: List<Example>, bin_count: BinCount) {
+  require not examples.is_empty()
+
+  claim if pooling.fit(examples) returns table {
+    identical(check(table, examples, bin_count).calibration_error, 0.0)
+  }
+
+  if pooling.fit(examples) returns table {
+    prove every example in examples {
+      pooling.is_calibrated_at(table, example.margin, examples)
+    } by {
+      pooling.fit_is_calibrated(examples, example)
+    }
+
+    predictions_are_calibrated(table, examples)
+  }
+}
+
+spec fn is_calibrated(predictions: [Prediction]) -> Bool {
+  every prediction in predictions { is_observed(prediction.probability, predictions) }
+}
+
+// Whether, of the examples that got this probability, just that share are positive.
+spec fn is_observed(probability: F64, predictions: [Prediction]) -> Bool {
+  size = predictions.count(other => other.probability == probability)
+  positives = predictions.count(other => other.probability == probability and other.is_positive)
+  size <= Int.max_value()
+    and positives <= Int.max_value()
+    and probability == F64(positives) / F64(size)
 }
 
 spec fn predictions_of(table: Table, examples: [Example]) -> [Prediction] {
@@ -167,13 +201,21 @@ fn bins_of(sorted: [Prediction], bin_count: BinCount) -> List<Bin> {
   proved require is_sorted(sorted)
 
   claim is_binned(result, sorted, bin_count)
+  claim if is_calibrated(sorted) {
+    every bin in result { bin.distance == 0.0 }
+  }
 
   var bins = List<Bin>(), done = 0
   while done < sorted.size {
     invariant is_binned_up_to(done, bins, sorted, bin_count)
+    invariant if is_calibrated(sorted) {
+      every each_bin in bins { each_bin.distance == 0.0 }
+    }
+
     decreases sorted.size - done
 
     end = end_of_bin(sorted, done, bin_count)
+    proof if is_calibrated(sorted) { slice_is_calibrated(done, end, sorted) }
     bin = bin_of(sorted[done..end])
     proof bin_is_next(bin, done, end, bins, sorted, bin_count)
     bins.push(bin)
@@ -208,7 +250,9 @@ fn bin_of(members: [Prediction]) -> Bin {
   require not members.is_empty()
 
   claim sums_up(result, members)
+  claim if is_sorted(members) and is_calibrated(members) { result.distance == 0.0 }
 
+  proof if is_calibrated(members) { ties_have_no_excess(members) }
   lowest = members[0].probability
   positives = members.count(prediction => prediction.is_positive)
   Bin {
@@ -223,12 +267,36 @@ fn bin_of(members: [Prediction]) -> Bin {
   }
 }
 
+fn total_distance(bins: [Bin]) -> F64 {
+  claim if (every bin in bins { bin.distance == 0.0 }) { identical(result, 0.0) }
+
+  var total = 0.0
+  for bin in bins {
+    invariant if (every each_bin in bins { each_bin.distance == 0.0 }) { identical(total, 0.0) }
+
+    prove if bin.distance == 0.0 { F64(bin.examples) * bin.distance == 0.0 }
+    total += F64(bin.examples) * bin.distance
+  }
+
+  total
+}
+
 // Returns a mean over the examples, given its total for each tie. Adding one number millions of
 // times would round the same way each time, and the error would build up.
 fn mean(sorted: [Prediction], total_for: fn(Tie) -> F64) -> F64 {
+  spec is_all_zero = is_sorted(sorted) and every tie: Tie {
+    if is_tie_of(tie, sorted) { total_for(tie) == 0.0 }
+  }
+
+  claim if is_all_zero and sorted.size > 0 { result == 0.0 }
+
   var total = 0.0, done = 0
   while done < sorted.size {
+    invariant 0 <= done <= sorted.size
+    invariant if is_all_zero { total == 0.0 and is_between_ties(sorted, done) }
+
     tie = tie_from(sorted, done)
+    proof if is_all_zero { tie_is_whole(tie, done, sorted) }
     total += total_for(tie)
     done += tie.size
   }

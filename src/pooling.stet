@@ -65,7 +65,7 @@ pub proof fn fit_is_calibrated(examples: List<Example>, example: Example) {
   if fit(examples) returns table { blocks_are_calibrated(table, example.margin, examples) }
 }
 
-spec fn is_calibrated_at(table: Table, margin: Margin, examples: [Example]) -> Bool {
+pub spec fn is_calibrated_at(table: Table, margin: Margin, examples: [Example]) -> Bool {
   probability = table.calibrate(margin)
   is_share(probability, Share {
     positives: examples.count(

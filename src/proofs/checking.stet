@@ -121,3 +121,96 @@ proof fn sorting_ignores_order(table: Table, examples: [Example], reordered: [Ex
 
   permutation_sorted(first, second, (a, b) => comes_before(a, b))
 }
+
+spec fn is_tie_of(tie: Tie, predictions: [Prediction]) -> Bool {
+  (any prediction in predictions { prediction.probability == tie.probability })
+    and tie.size == predictions.count(other => other.probability == tie.probability)
+    and tie.positives
+      == predictions.count(other => other.probability == tie.probability and other.is_positive)
+}
+
+proof fn tie_is_whole(tie: Tie, start: Int, sorted: [Prediction]) {
+  require is_sorted(sorted), 0 <= start, start + tie.size <= sorted.size
+  require is_between_ties(sorted, start), is_between_ties(sorted, start + tie.size)
+  require every prediction in sorted[start..start + tie.size] {
+    prediction.probability == tie.probability
+  }
+
+  require tie.positives
+    == sorted[start..start + tie.size].count(prediction => prediction.is_positive)
+
+  claim is_tie_of(tie, sorted)
+
+  prove sorted[start].probability == tie.probability
+
+  slice_has_whole_ties(start, start + tie.size, sorted, tie.probability)
+}
+
+proof fn slice_has_whole_ties(start: Int, end: Int, sorted: [Prediction], probability: F64) {
+  require is_sorted(sorted), 0 <= start < end <= sorted.size
+  require is_between_ties(sorted, start), is_between_ties(sorted, end)
+  require sorted[start].probability <= probability <= sorted[end - 1].probability
+
+  claim sorted[start..end].count(other => other.probability == probability)
+    == sorted.count(other => other.probability == probability)
+  claim sorted[start..end].count(other => other.probability == probability and other.is_positive)
+    == sorted.count(other => other.probability == probability and other.is_positive)
+
+  prove sorted[..start].count(other => other.probability == probability) == 0
+  prove sorted[end..].count(other => other.probability == probability) == 0
+  prove sorted[..start].count(other => other.probability == probability and other.is_positive) == 0
+  prove sorted[end..].count(other => other.probability == probability and other.is_positive) == 0
+}
+
+proof fn slice_is_calibrated(start: Int, end: Int, sorted: [Prediction]) {
+  require is_sorted(sorted), is_calibrated(sorted), 0 <= start < end <= sorted.size
+  require is_between_ties(sorted, start), is_between_ties(sorted, end)
+
+  claim is_sorted(sorted[start..end]) and is_calibrated(sorted[start..end])
+
+  prove every prediction in sorted[start..end] {
+    is_observed(prediction.probability, sorted[start..end])
+  } by {
+    slice_has_whole_ties(start, end, sorted, prediction.probability)
+  }
+}
+
+proof fn calibration_ignores_order(sorted: [Prediction], predictions: [Prediction]) {
+  require is_permutation(sorted, predictions), is_calibrated(predictions)
+
+  claim is_calibrated(sorted)
+
+  prove every probability: F64 {
+    is_observed(probability, sorted) == is_observed(probability, predictions)
+  }
+}
+
+proof fn predictions_are_calibrated(table: Table, examples: [Example]) {
+  require every example in examples { pooling.is_calibrated_at(table, example.margin, examples) }
+
+  claim is_calibrated(predictions_of(table, examples))
+
+  predictions = predictions_of(table, examples)
+  prove every example in examples {
+    is_observed(predict(table, example).probability, predictions)
+  } by {
+    probability = table.calibrate(example.margin)
+    given = predict(table, example).probability
+    prove predictions.count(other => other.probability == given)
+      == examples.count(other => table.calibrate(other.margin) == probability)
+    prove predictions.count(other => other.probability == given and other.is_positive)
+      == examples.count(other => table.calibrate(other.margin) == probability and other.is_positive)
+  }
+}
+
+proof fn ties_have_no_excess(predictions: [Prediction]) {
+  require is_calibrated(predictions)
+
+  claim every tie: Tie {
+    if is_tie_of(tie, predictions) { tie.excess() == 0.0 }
+  } by {
+    prove is_observed(tie.probability, predictions)
+    prove tie.probability == F64(tie.positives) / F64(tie.size)
+    prove tie.probability - pooling.share(tie.positives, tie.size) == 0.0
+  }
+}
