@@ -80,7 +80,7 @@ pub proof fn order_is_ignored(
   sorting_ignores_order(table, examples, reordered)
 }
 
-// A table never raises the alarm on the sample that it was fitted to.
+// On the sample that a table was fitted to, its error is exactly 0, with no rounding left over.
 pub proof fn fitted_table_has_no_error(examples: List<Example>, bin_count: BinCount) {
   require not examples.is_empty()
 
@@ -208,10 +208,6 @@ fn bins_of(sorted: [Prediction], bin_count: BinCount) -> List<Bin> {
   var bins = List<Bin>(), done = 0
   while done < sorted.size {
     invariant is_binned_up_to(done, bins, sorted, bin_count)
-    invariant if is_calibrated(sorted) {
-      every each_bin in bins { each_bin.distance == 0.0 }
-    }
-
     decreases sorted.size - done
 
     end = end_of_bin(sorted, done, bin_count)
@@ -272,8 +268,6 @@ fn total_distance(bins: [Bin]) -> F64 {
 
   var total = 0.0
   for bin in bins {
-    invariant if (every each_bin in bins { each_bin.distance == 0.0 }) { identical(total, 0.0) }
-
     prove if bin.distance == 0.0 { F64(bin.examples) * bin.distance == 0.0 }
     total += F64(bin.examples) * bin.distance
   }
@@ -292,7 +286,6 @@ fn mean(sorted: [Prediction], total_for: fn(Tie) -> F64) -> F64 {
 
   var total = 0.0, done = 0
   while done < sorted.size {
-    invariant 0 <= done <= sorted.size
     invariant if is_all_zero { total == 0.0 and is_between_ties(sorted, done) }
 
     tie = tie_from(sorted, done)

@@ -5,9 +5,6 @@ proof fn position_is_rank(sorted: [Prediction], at: Int) {
   require is_sorted(sorted), 0 <= at < sorted.size, is_between_ties(sorted, at)
 
   claim sorted.count(other => other.probability < sorted[at].probability) == at
-
-  prove sorted[..at].count(other => other.probability < sorted[at].probability) == at
-  prove sorted[at..].count(other => other.probability < sorted[at].probability) == 0
 }
 
 // Whether `start..end` holds all the examples of one bin number, and no others.
@@ -56,12 +53,9 @@ proof fn bin_is_next(
   claim is_binned_up_to(end, bins + [bin], sorted, bin_count)
 
   position_is_rank(sorted, start)
-  prove every at in 0..sorted.size { bin.holds(sorted[at]) == (start <= at < end) }
   bin_counts_its_slice(bin, start, end, sorted)
   prove bin.lowest == sorted[start].probability and bin.highest == sorted[end - 1].probability
   prove bin_number(bin.lowest, sorted, bin_count) == start * bin_count / sorted.size
-  prove bin_number(bin.highest, sorted, bin_count) == start * bin_count / sorted.size
-  prove describes(bin, sorted, bin_count)
 }
 
 proof fn bin_counts_its_slice(bin: Bin, start: Int, end: Int, sorted: [Prediction]) {
@@ -72,13 +66,9 @@ proof fn bin_counts_its_slice(bin: Bin, start: Int, end: Int, sorted: [Predictio
   claim bin.positives
     == sorted.count(prediction => bin.holds(prediction) and prediction.is_positive)
 
-  prove sorted[..start].count(prediction => bin.holds(prediction)) == 0
-  prove sorted[end..].count(prediction => bin.holds(prediction)) == 0
   prove sorted[start..end].count(prediction => bin.holds(prediction)) == end - start
   prove sorted[..start].count(prediction => bin.holds(prediction) and prediction.is_positive) == 0
   prove sorted[end..].count(prediction => bin.holds(prediction) and prediction.is_positive) == 0
-  prove sorted[start..end].count(prediction => bin.holds(prediction) and prediction.is_positive)
-    == bin.positives
 }
 
 proof fn binning_ignores_order(
@@ -109,7 +99,6 @@ proof fn sorting_ignores_order(table: Table, examples: [Example], reordered: [Ex
 
   permutation_map(reordered, examples, example => predict(table, example))
   (first, second) = (sorted_predictions(table, reordered), sorted_predictions(table, examples))
-  prove is_permutation(first, second)
   prove every prediction in predictions_of(table, examples) {
     not identical(prediction.probability, -0.0)
   }
@@ -119,6 +108,7 @@ proof fn sorting_ignores_order(table: Table, examples: [Example], reordered: [Ex
     comes_before(second[at - 1], second[at]) or identical(second[at - 1], second[at])
   }
 
+  // This is what the steps above are for.
   permutation_sorted(first, second, (a, b) => comes_before(a, b))
 }
 
@@ -141,8 +131,6 @@ proof fn tie_is_whole(tie: Tie, start: Int, sorted: [Prediction]) {
 
   claim is_tie_of(tie, sorted)
 
-  prove sorted[start].probability == tie.probability
-
   slice_has_whole_ties(start, start + tie.size, sorted, tie.probability)
 }
 
@@ -158,8 +146,6 @@ proof fn slice_has_whole_ties(start: Int, end: Int, sorted: [Prediction], probab
 
   prove sorted[..start].count(other => other.probability == probability) == 0
   prove sorted[end..].count(other => other.probability == probability) == 0
-  prove sorted[..start].count(other => other.probability == probability and other.is_positive) == 0
-  prove sorted[end..].count(other => other.probability == probability and other.is_positive) == 0
 }
 
 proof fn slice_is_calibrated(start: Int, end: Int, sorted: [Prediction]) {
@@ -179,10 +165,6 @@ proof fn calibration_ignores_order(sorted: [Prediction], predictions: [Predictio
   require is_permutation(sorted, predictions), is_calibrated(predictions)
 
   claim is_calibrated(sorted)
-
-  prove every probability: F64 {
-    is_observed(probability, sorted) == is_observed(probability, predictions)
-  }
 }
 
 proof fn predictions_are_calibrated(table: Table, examples: [Example]) {
@@ -209,8 +191,6 @@ proof fn ties_have_no_excess(predictions: [Prediction]) {
   claim every tie: Tie {
     if is_tie_of(tie, predictions) { tie.excess() == 0.0 }
   } by {
-    prove is_observed(tie.probability, predictions)
-    prove tie.probability == F64(tie.positives) / F64(tie.size)
     prove tie.probability - pooling.share(tie.positives, tie.size) == 0.0
   }
 }
