@@ -2,7 +2,8 @@
 
 Turns the raw margins of an old linear scorer, written in C, into probabilities. `fit` has the C
 code score a labeled sample, pools adjacent blocks that violate order (isotonic regression), and
-writes a table of the blocks' endpoints. `apply` calibrates new margins from that table.
+writes a table of the blocks' endpoints. `apply` calibrates new margins from that table, and `check`
+says how well it matches a fresh labeled sample.
 
 ## Running it
 Build it with `stet release -o out/calibrate`, which needs a C compiler. Keep the folder out/
@@ -24,10 +25,11 @@ together, since the C scorer is beside the program.
     1
 
 Without `--out`, `fit` prints the table. `apply` reads its margins from a file if you name one. One
-pipe or file can't give both the table and the margins, though a terminal can.
+pipe or file can't give both the table and the margins, or the table and the sample, though a
+terminal can.
 
 The exit code is 1 if a file is bad or can't be read or written, and 2 for a wrong command line, or
-for weights in a place that the sandbox refuses, such as /dev/shm.
+for weights in a place that the sandbox refuses, such as /dev/shm. It's 3 for `check`'s alarm.
 
 | File | What it holds |
 |-|-|
@@ -41,12 +43,62 @@ must be an ordinary file, and the name that you give for it has to be UTF-8. The
 be pipes.
 
 A table's last endpoint has to end in a line feed (LF or CR LF), even if you wrote it by hand.
-Otherwise `apply` refuses the table, since it may have been cut short. **A cut that falls just after
+Otherwise the table is refused, since it may have been cut short. **A cut that falls just after
 a line feed isn't noticed,** because what's left can't be told from a shorter table. Nor is one in
 the spaces that begin a line, since blank lines are skipped. The other files need no final line break.
 
 The scorer is in legacy/. It runs in a sandbox, where the weights are the only file of yours that
-it can read. A sample of 3 million rows of 20 features takes about 10 seconds and 60 MB.
+it can read. A sample of 3 million rows of 20 features takes about 10 seconds and 60 MB to fit,
+and about as long and 90 MB to check.
+
+## Checking a table
+`check` scores a labeled sample as `fit` does, and gives each example the probability that `apply`
+would. It prints a report, and saves nothing.
+
+    $ printf '%s\n' 1,2,0.5 0,0,0 0,0,2.5 1,1,0.5 1,0,0.5 > fresh.csv
+    $ printf '%s\n' 0,0,1 1,0.25,0 1,2,1.5 0,0.75,0 1,0,0.25 >> fresh.csv
+    $ out/calibrate check --weights weights.txt --table table.csv --bins 5 fresh.csv
+    examples,10
+    positives,6
+    below_table,1
+    above_table,1
+    certain_and_wrong,0
+    brier,0.168750
+    baseline_brier,0.240000
+    log_loss,0.473425
+    calibration_error,0.175000
+
+    lowest,highest,examples,positives,predicted,observed
+    0.000000,0.250000,2,0,0.125000,0.000000
+    0.500000,0.500000,4,3,0.500000,0.750000
+    0.750000,0.750000,2,1,0.750000,0.500000
+    1.000000,1.000000,2,2,1.000000,1.000000
+
+**A table always looks calibrated on the sample that it was fitted to.** Its `calibration_error`
+there is `0.000000`, however poor it is. So check it on examples that `fit` hasn't seen.
+
+| Line | How to read it |
+|-|-|
+| `examples`, `positives` | How many the sample has. |
+| `below_table`, `above_table` | Margins strictly beyond the table's ends. They get the nearest end's value, and count in everything else. If there are many, the margins have moved since the fit. |
+| `certain_and_wrong` | Positives that got exactly 0, and negatives that got exactly 1. |
+| `brier` | The mean of (probability − label)². Lower is better. |
+| `baseline_brier` | The same, had every example been given this sample's share of positives. A useful table's `brier` is below it. |
+| `log_loss` | The mean of −ln of the probability that was given to the true label. Lower is better. Nothing is clipped, so it's `inf` just when `certain_and_wrong` isn't 0. |
+| `calibration_error` | The mean, over the examples, of the distance between `predicted` and `observed` in their bin. Lower is better. |
+
+Each line after the header is a bin, with its lowest and highest probability, its counts, its mean
+probability (`predicted`) and its share of positives (`observed`). In a good table those two are
+close. Above, the examples that got 0.5 were positive 75% of the time, but there were only four.
+Small bins differ by chance, so more bins tend to give a larger error.
+
+The bins aim at equal counts. `--bins N` is from 1 to 1000, and 10 if it's left out. Among n
+examples, one that has r others with a strictly lower probability goes into bin r × N / n, rounded
+down. So equal probabilities share a bin, and there may be fewer than N, since empty ones aren't shown.
+
+For a nightly job, add `--max-error E`, with E from 0 to 1. If `calibration_error`, as printed, is
+above E, `check` prints the whole report, says so on standard error and exits with 3. Otherwise a
+report exits with 0, however poor the table is.
 
 ## What's proved
 **Calibrating**
@@ -70,6 +122,16 @@ it can read. A sample of 3 million rows of 20 features takes about 10 seconds an
 - No block could be cut, between two margins, into parts whose exact shares rise. This is proved for
   up to 30 million examples. In a far larger sample, shares that round to one float count as a tie.
 
+**Checking**
+- Once it's scored, any sample of one example or more gets its counts, losses and bins, unless
+  memory runs out. The counts of examples and positives are right.
+- Every example is counted in exactly one bin, and examples with the same probability are in the
+  same bin. Each bin's counts, and its lowest and highest probability, are those of its examples.
+- The bins are just those that r × N / n gives, lowest first, and none is empty.
+- A fitted table's calibration error is exactly 0 on the examples that it was fitted to, with any
+  number of bins. That its file reads back as the same table is only tested.
+- The order of the scored examples changes no number in the report, even by a rounding error.
+
 **Reading a table**
 - A file only gives a table if there's nothing but blank space after its last line feed, as long as
   it doesn't change while it's read. That a whole table is accepted is only tested.
@@ -78,17 +140,20 @@ it can read. A sample of 3 million rows of 20 features takes about 10 seconds an
 - C isn't asked to load the weights until the system has said that they're an ordinary file with a
   UTF-8 name, or else a folder or missing, which C refuses.
 - A row whose length isn't the count that the C scorer gave for its weights never reaches C.
-- Each row that's parsed from the sample reaches the fit, with its label and the margin that C gave
-  for its features. No table is saved or printed until all of them have been fitted.
-- No table or answer is saved or printed until the system has said that it isn't going into one of
-  the run's inputs. A terminal, a socket or a device like /dev/null may be both input and output.
-- `apply` doesn't open its margins until the system has said that they aren't the table's own pipe
-  or file. A terminal or a device like /dev/null may be both.
+- Each row that's parsed from the sample reaches the fit or the check, with its label and the margin
+  that C gave for its features. No table or report is saved or printed until all of them have.
+- No table, answer or report is saved or printed until the system has said that it isn't going into
+  one of the run's inputs. A terminal, a socket or a device like /dev/null may be both input and output.
+- `apply` doesn't open its margins, nor `check` its sample, until the system has said that it isn't
+  the table's own pipe or file. A terminal or a device like /dev/null may be both.
 - `fit` saves at most once, to `--out`, and nothing else in the Stet code saves a file. Without
   `--out`, it prints just the text that was made from the fitted table. That this text is right, and
   that `--out` gets the same, is only tested.
 - `apply` prints no answer until it has read all its input. If it succeeds, it has printed just one
   line for each margin that it parsed, in order, with that margin's probability.
+- Unless it fails, `check` prints just the whole text that was made from its report, even when it
+  raises the alarm. It then exits with 3 just if there's a limit and the error was found to be above
+  it. That the text and that comparison are right is only tested.
 
 ## What's checked as it runs
 - Every margin is finite as it arrives from C. The scorer reports an overflow itself, and that row
@@ -101,5 +166,8 @@ it can read. A sample of 3 million rows of 20 features takes about 10 seconds an
   that overflows on the way is refused.
 - Reading and writing the files, including that a table reads back exactly.
 - That the fit is the best monotone one, by comparing it with a formula that does no pooling.
+- The rest of the report: `below_table`, `above_table`, `certain_and_wrong`, the three losses,
+  `predicted`, `observed` and the size of `calibration_error`. They're compared with their plain
+  definitions, on generated samples and on one of 3 million rows.
 - That a save which fails or is killed leaves the old table or the new one, whole.
 - That the system knows an input by its other names, such as a link or redirected standard output.
