@@ -1,7 +1,9 @@
 # Notes
 
 ## Open questions
-None.
+- What should `fit --floor P` do if the whole sample's share of positives is below P or above 1 − P,
+  as when its labels are all the same? Even a single block then breaks rule 14, and moving its
+  probability would break rules 6 and 12. For now the fit is refused, with exit code 1.
 
 ## What must always hold
 1. In a table, a higher margin never has a lower probability, and every probability is from 0 to 1.
@@ -22,6 +24,10 @@ None.
 12. A table that's checked against the weights and sample that it was fitted from shows a
     `calibration_error` of `0.000000`, with any number of bins.
 13. The order of the sample's rows never changes the report.
+14. A table that was fitted with `--floor P` never gives any margin a probability below P or above
+    1 − P.
+15. Without `--floor`, or with a floor of 0, `fit` writes the same table as it did before it had that
+    option, byte for byte.
 
 ## Other rules
 - One bad line refuses the whole run, with its file and line number. Nothing is printed or saved.
@@ -31,10 +37,14 @@ None.
   product and each sum is rounded to a 64-bit float.
 - A row is refused if its sum overflows at any point, even if later terms would have canceled that.
 - The weights and the bias may be hexadecimal, as in `0x1p-3`. The other files' numbers may not.
-- A block's share isn't smoothed, so a probability can be exactly 0 or 1.
+- A block's share isn't smoothed, so without a floor a probability can be exactly 0 or 1.
+- A block is above 1 − P if its share of negatives is below P, so both ends round alike. Digits of P
+  past about the 16th don't count, but a P that's too near 0 for a 64-bit float keeps its sign:
+  `1e-400` rules out 0 and 1, and `-1e-400` exits with 2.
 - Neighboring blocks with the same probability are pooled too. A block whose examples all have one
   margin gets one line in the table.
-- A sample needs at least one example. If its labels are all the same, the table is flat.
+- A sample needs at least one example. If its labels are all the same, the table is flat, and any
+  floor above 0 is refused.
 - A table that was written by hand is accepted, if its margins strictly rise and it keeps rule 1.
 - An endpoint's missing line feed is reported before anything else that's wrong with that line. A
   table that's cut within its header is refused for having no header, or no endpoints.
