@@ -2,7 +2,7 @@
 part proofs/checking
 
 import ./calibration { Probability, Table }
-import ./pooling { Example }
+import ./pooling { Example, Floor }
 
 pub type BinCount = Int where 1 <= it <= 1000
 
@@ -81,18 +81,18 @@ pub proof fn order_is_ignored(
 }
 
 // On the sample that a table was fitted to, its error is exactly 0, with no rounding left over.
-pub proof fn fitted_table_has_no_error(examples: List<Example>, bin_count: BinCount) {
+pub proof fn fitted_table_has_no_error(examples: List<Example>, floor: Floor, bin_count: BinCount) {
   require not examples.is_empty()
 
-  claim if pooling.fit(examples) returns table {
+  claim if pooling.fit(examples, floor) returns table {
     identical(check(table, examples, bin_count).calibration_error, 0.0)
   }
 
-  if pooling.fit(examples) returns table {
+  if pooling.fit(examples, floor) returns table {
     prove every example in examples {
       pooling.is_calibrated_at(table, example.margin, examples)
     } by {
-      pooling.fit_is_calibrated(examples, example)
+      pooling.fit_is_calibrated(examples, floor, example)
     }
 
     predictions_are_calibrated(table, examples)

@@ -6,7 +6,7 @@ import system
 import ./calibration { Margin, Table }
 import ./checking { BinCount }
 import ./old_scorer { OldScorer }
-import ./pooling { Example }
+import ./pooling { Example, Floor }
 import ./report_text
 import ./rows { Problem }
 import ./scorer { Scorer }
@@ -51,9 +51,10 @@ type Command =
   | check(Check)  // report how well a table matches a labeled sample
 
 data Fit {
-  weights: cli.File,  // the scorer's weights
-  out: cli.File?,     // where to save the table, instead of printing it
-  sample: cli.File,   // a label and its features on each line
+  weights: cli.File,   // the scorer's weights
+  floor: Floor = 0.0,  // keep every probability at least this far from 0 and 1
+  out: cli.File?,      // where to save the table, instead of printing it
+  sample: cli.File,    // a label and its features on each line
 }
 
 data Apply {
@@ -74,7 +75,7 @@ type ErrorLimit = F64 where 0.0 <= it <= 1.0
 Command is cli.Cli
 
 Fit is cli.Cli {
-  weights as "--weights FILE", out as "--out FILE", sample as "SAMPLE"
+  weights as "--weights FILE", floor as "--floor P", out as "--out FILE", sample as "SAMPLE"
 }
 
 Apply is cli.Cli { table as "--table FILE", margins as "MARGINS" }
@@ -229,8 +230,8 @@ fn fit(options: Fit) {
   }
 
   // Nothing is saved or printed until all that was scored has been fitted and formatted.
-  claim before pooling.fit(sample) {
-    last score_sample returned scored and identical(sample, scored)
+  claim before pooling.fit(sample, floor) {
+    last score_sample returned scored and identical(sample, scored) and floor == options.floor
   }
 
   claim before table_file.format(table) {
@@ -253,7 +254,12 @@ fn fit(options: Fit) {
 
   scorer = load_scorer(options.weights)
   examples = score_sample(scorer, options.sample)
-  text = table_file.format(pooling.fit(examples))
+  table = pooling.fit(examples, options.floor) catch e {
+    counts = "{e.positives.with_noun("positive", "positives")} in {e.size}"
+    fail Failure { message: "{options.sample.text()}: with {counts}, no table can keep to --floor" }
+  }
+
+  text = table_file.format(table)
   io.save_or_print(options.out?.path(), add => add(text))
 }
 

@@ -22,9 +22,9 @@ fn refusal(message: Str) -> CommandResult {
   CommandResult { exit_code: 1, stderr: "calibrate: {message}\n" }
 }
 
-fn fit_sample(text: Str) -> CommandResult {
+fn fit_sample(text: Str, options: Str = "") -> CommandResult {
   write_file("sample.csv", text)
-  run_command("{fit_command} --out table.csv sample.csv")
+  run_command("{fit_command} {options} --out table.csv sample.csv")
 }
 
 test "fit prints a table, or saves it" with scenarios {
@@ -116,6 +116,88 @@ test "fit doesn't write over its sample" with scenarios {
     expect run_command("{fit_command} --out ./sample.csv sample.csv")
       == refusal("sample.csv: the output would overwrite this input")
     expect read_file("sample.csv") == sample_text
+  })
+}
+
+// With these weights, a row's one feature is its margin.
+const floor_command = "fit --weights testdata/weights/identity.txt --floor"
+
+fn fit_with_floor(floor: Str, text: Str) -> CommandResult {
+  write_file("sample.csv", text)
+  run_command("{floor_command} {floor} sample.csv")
+}
+
+fn printed_table(endpoints: Str) -> CommandResult {
+  CommandResult { stdout: "margin,probability\n{endpoints.replace(" ", "\n")}\n" }
+}
+
+// Returns the rows of a sample that all have one margin.
+fn tied_rows(margin: Int, positives: Size, negatives: Size) -> Text {
+  "1,{margin}\n".repeat(positives) + "0,{margin}\n".repeat(negatives)
+}
+
+test "a floor pools the ends of the table, and nothing else" with scenarios {
+  with_tool(() => {
+    expect fit_with_floor("0.01", "0,1\n0,2\n1,3\n0,4\n0,5\n1,6\n1,7\n0,8\n1,9\n1,10\n")
+      == printed_table("1,0.2 5,0.2 6,0.8 10,0.8")
+
+    lower = tied_rows(-3, 0, 2) + tied_rows(-2, 1, 4) + tied_rows(-1, 1, 2)
+    upper = tied_rows(0, 1, 1) + tied_rows(1, 3, 2) + tied_rows(2, 3, 1)
+    expect fit_with_floor("0.15", lower + upper)
+      == printed_table("-3,0.2 -1,0.2 0,0.5 1,0.6 2,0.75")
+  })
+}
+
+test "a probability may be exactly at the floor" with scenarios {
+  with_tool(() => {
+    expect fit_with_floor("0.32", tied_rows(1, 8, 17) + tied_rows(5, 17, 8))
+      == printed_table("1,0.32 5,0.68")
+  })
+}
+
+test "a floor of 0 changes nothing, and any other rules out 0 and 1" with scenarios {
+  with_tool(() => {
+    expect run_command("{fit_command} --floor {each("0", "-0", "0.00e5")} sample.csv")
+      == CommandResult { stdout: table_text }
+    expect run_command("{fit_command} --floor {each("1e-20", "0.5")} sample.csv")
+      == printed_table("-1,0.5 3,0.5")
+  })
+}
+
+test "a table with a floor is saved as it's printed, and apply keeps to it" with scenarios {
+  with_tool(() => {
+    lower = tied_rows(-2, 1, 3) + tied_rows(0, 1, 1)
+    upper = tied_rows(1, 2, 1) + tied_rows(2, 3, 1) + tied_rows(4, 1, 0)
+    printed = fit_with_floor("0.25", lower + upper).stdout
+    expect run_command("{floor_command} 0.25 --out t.csv sample.csv") == CommandResult {}
+    expect read_file("t.csv") == printed
+    expect run_command("apply --table t.csv", input: "-100\n-1\n0.5\n2\n100\n")
+      == CommandResult { stdout: "0.25\n0.375\n0.625\n0.75\n0.75\n" }
+  })
+}
+
+test "a floor that no table can keep to is refused, and the old table stays" with scenarios {
+  with_tool(() => {
+    expect fit_sample("0,1,0\n0,2,0\n", "--floor 0.01")
+      == refusal("sample.csv: with 0 positives in 2, no table can keep to --floor")
+    expect read_file("table.csv") == table_text
+    expect fit_with_floor("0.4", "0,1\n1,2\n1,3\n")
+      == refusal("sample.csv: with 2 positives in 3, no table can keep to --floor")
+  })
+}
+
+test "a floor that isn't a number from 0 to 0.5 exits with 2" with scenarios {
+  with_tool(() => {
+    floor = each("0.6", "0.500000000000001", "-0.1", "1", "nan", "inf", "1e999", "0x1p-2", "x", "")
+    outcome = fit_sample(sample_text, "--floor={floor}")
+    expect (outcome.exit_code, outcome.stdout) == (2, "") and outcome.stderr.contains("--floor")
+  })
+}
+
+test "only fit takes a floor" with scenarios {
+  with_tool(() => {
+    command = each("apply", "{check_command} sample.csv")
+    expect run_command("{command} --table table.csv --floor 0").exit_code == 2
   })
 }
 

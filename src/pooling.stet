@@ -5,6 +5,12 @@ import ./calibration { Endpoint, Margin, Probability, Table }
 
 pub data Example { margin: Margin, is_positive: Bool }
 
+// How far a table has to stay from 0 and from 1.
+pub type Floor = F64 where 0.0 <= it <= 0.5
+
+// Even as one block, the sample is nearer to 0 or 1 than the floor allows.
+pub data TooUneven { positives: Size, size: Size }
+
 // The examples at `start..end` of the sorted sample, whose margins run from `low` to `high`.
 data Block {
   start: Size,
@@ -35,7 +41,15 @@ fn Block.joined(self, next: Block) -> Block {
   Block.new(@start, next.end, @low, next.high, @positives + next.positives)
 }
 
-pub fn fit(take examples: List<Example>) -> Table {
+// Whether the share of positives is above 1 - floor. That subtraction would round, and so would put
+// 17 in 25 above 1 - 0.32, and 1 in 1 not above 1 - 1e-20.
+fn is_too_high(positives: Size, size: Size, floor: Floor) -> Bool {
+  require 0 < size, positives <= size
+
+  share(size - positives, size) < floor
+}
+
+pub fn fit(take examples: List<Example>, floor: Floor) -> Table {
   require not examples.is_empty()
 
   // Any sample gets a table. So the check that each probability is from 0 to 1 never fails.
@@ -43,26 +57,38 @@ pub fn fit(take examples: List<Example>) -> Table {
   claim terminates
 
   // Every example is in a block of the table, and every row is at an example's margin.
-  claim every example in examples { has_block_around(result, example.margin, examples) }
-  claim every row in result.endpoints {
-    any example in examples { example.margin == row.margin }
+  claim if succeeds {
+    every example in examples { has_block_around(result, example.margin, examples) }
+  }
+
+  claim if succeeds {
+    every row in result.endpoints {
+      any example in examples { example.margin == row.margin }
+    }
   }
 
   spec given = examples
   examples.sort_by(example => example.margin)
-  blocks = pool(examples)
+  (positives, size) = (examples.count(example => example.is_positive), examples.size)
+  if share(positives, size) < floor or is_too_high(positives, size, floor) {
+    fail TooUneven { positives, size }
+  }
+
+  var blocks = pool(examples)
+  pool_lowest(edit blocks, floor)
+  pool_highest(edit blocks, floor)
   table = table_of(blocks)
   proof table_fits(given, examples, blocks, table)
   table
 }
 
 // The table doesn't mislead: of the examples that get a probability, just that share are positive.
-pub proof fn fit_is_calibrated(examples: List<Example>, example: Example) {
+pub proof fn fit_is_calibrated(examples: List<Example>, floor: Floor, example: Example) {
   require examples.has(example)
 
-  claim if fit(examples) returns table { is_calibrated_at(table, example.margin, examples) }
+  claim if fit(examples, floor) returns table { is_calibrated_at(table, example.margin, examples) }
 
-  if fit(examples) returns table { blocks_are_calibrated(table, example.margin, examples) }
+  if fit(examples, floor) returns table { blocks_are_calibrated(table, example.margin, examples) }
 }
 
 pub spec fn is_calibrated_at(table: Table, margin: Margin, examples: [Example]) -> Bool {
@@ -229,6 +255,29 @@ fn ties_from(sorted: [Example], start: Size) -> Block {
   while end < sorted.size and sorted[end].margin == margin { end += 1 }
   positives = sorted[start..end].count(example => example.is_positive)
   Block.new(start, end, margin, margin, positives)
+}
+
+// Neither of these runs out of blocks, since the whole sample's share is within the floor.
+fn pool_lowest(edit blocks: List<Block>, floor: Floor) {
+  var lowest = blocks[0], taken = 1
+  while lowest.probability < floor {
+    lowest = lowest.joined(blocks[taken])
+    taken += 1
+  }
+
+  blocks.remove_range(1, taken)
+  blocks[0] = lowest
+}
+
+fn pool_highest(edit blocks: List<Block>, floor: Floor) {
+  var kept = blocks.size - 1, highest = blocks[kept]
+  while is_too_high(highest.positives, highest.end - highest.start, floor) {
+    kept -= 1
+    highest = blocks[kept].joined(highest)
+  }
+
+  blocks.truncate(kept)
+  blocks.push(highest)
 }
 
 fn Block.endpoint(self, margin: Margin) -> Endpoint {

@@ -1,0 +1,2 @@
+bias 0
+1
