@@ -5,8 +5,9 @@ import io
 import system
 import ./calibration { Margin, Table }
 import ./checking { BinCount }
+import ./floor_option { FloorOption }
 import ./old_scorer { OldScorer }
-import ./pooling { Example, Floor }
+import ./pooling { Example }
 import ./report_text
 import ./rows { Problem }
 import ./scorer { Scorer }
@@ -51,10 +52,10 @@ type Command =
   | check(Check)  // report how well a table matches a labeled sample
 
 data Fit {
-  weights: cli.File,   // the scorer's weights
-  floor: Floor = 0.0,  // keep every probability at least this far from 0 and 1
-  out: cli.File?,      // where to save the table, instead of printing it
-  sample: cli.File,    // a label and its features on each line
+  weights: cli.File,                       // the scorer's weights
+  floor: FloorOption = floor_option.zero,  // stay this far from 0 and 1, from 0 to 0.5
+  out: cli.File?,                          // where to save the table, instead of printing it
+  sample: cli.File,                        // a label and its features on each line
 }
 
 data Apply {
@@ -231,7 +232,7 @@ fn fit(options: Fit) {
 
   // Nothing is saved or printed until all that was scored has been fitted and formatted.
   claim before pooling.fit(sample, floor) {
-    last score_sample returned scored and identical(sample, scored) and floor == options.floor
+    last score_sample returned scored and identical(sample, scored) and floor == options.floor.value
   }
 
   claim before table_file.format(table) {
@@ -254,7 +255,7 @@ fn fit(options: Fit) {
 
   scorer = load_scorer(options.weights)
   examples = score_sample(scorer, options.sample)
-  table = pooling.fit(examples, options.floor) catch e {
+  table = pooling.fit(examples, options.floor.value) catch e {
     counts = "{e.positives.with_noun("positive", "positives")} in {e.size}"
     fail Failure { message: "{options.sample.text()}: with {counts}, no table can keep to --floor" }
   }

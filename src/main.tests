@@ -157,7 +157,7 @@ test "a probability may be exactly at the floor" with scenarios {
 
 test "a floor of 0 changes nothing, and any other rules out 0 and 1" with scenarios {
   with_tool(() => {
-    expect run_command("{fit_command} --floor {each("0", "-0", "0.00e5")} sample.csv")
+    expect run_command("{fit_command} --floor {each("0", "-0", "0.00e5", "0E-400")} sample.csv")
       == CommandResult { stdout: table_text }
     expect run_command("{fit_command} --floor {each("1e-20", "0.5")} sample.csv")
       == printed_table("-1,0.5 3,0.5")
@@ -191,6 +191,14 @@ test "a floor that isn't a number from 0 to 0.5 exits with 2" with scenarios {
     floor = each("0.6", "0.500000000000001", "-0.1", "1", "nan", "inf", "1e999", "0x1p-2", "x", "")
     outcome = fit_sample(sample_text, "--floor={floor}")
     expect (outcome.exit_code, outcome.stdout) == (2, "") and outcome.stderr.contains("--floor")
+  })
+}
+
+test "a floor that's too near 0 for a float keeps its sign" with scenarios {
+  with_tool(() => {
+    tiny = each("1e-400", "0.1E-99999999999999999999", "0.{"0".repeat(400)}9")
+    expect run_command("{fit_command} --floor {tiny} sample.csv") == printed_table("-1,0.5 3,0.5")
+    expect run_command("{fit_command} --floor -{tiny} sample.csv").exit_code == 2
   })
 }
 
