@@ -43,6 +43,24 @@ awk -F, 'NR > 1 {
 grep -qx 'calibration_error,0.000000' report
 sort sample.csv | "$PROGRAM" check --weights weights.txt --table table.csv /dev/stdin | diff report -
 
+# A floor of 0 changes nothing. Another keeps every answer within it, and leaves the middle alone.
+"$PROGRAM" fit --weights weights.txt --floor 0 sample.csv | cmp table.csv -
+"$PROGRAM" fit --weights weights.txt --floor 0.05 --out floored.csv sample.csv
+"$PROGRAM" apply --table floored.csv margins > floored_probabilities
+awk '$1 < 0.05 || $1 > 0.95 { print $1 " is beyond the floor"; exit 1 }' floored_probabilities
+sed '1,3d' floored.csv | sed '$d' | sed '$d' > middle
+[ "$(wc -l < middle)" -ge 50 ]
+sed -n "/^$(head -n 1 middle)\$/,/^$(tail -n 1 middle)\$/p" table.csv | diff middle -
+"$PROGRAM" check --weights weights.txt --table floored.csv --max-error 0 sample.csv > report
+
+# A surprise at either end makes the log loss infinite, but only without the floor.
+awk 'NR > 1 { row = row "," $1 * 100 } END { print 0 row }' weights.txt > surprise.csv
+awk 'NR > 1 { row = row "," $1 * -100 } END { print 1 row }' weights.txt >> surprise.csv
+"$PROGRAM" check --weights weights.txt --table table.csv surprise.csv > report
+grep -qx 'certain_and_wrong,2' report
+"$PROGRAM" check --weights weights.txt --table floored.csv surprise.csv > report
+grep -qx 'log_loss,2\.[0-9]*' report
+
 # A table that takes many reads is accepted whole, and refused without its last byte.
 awk 'BEGIN { print "margin,probability"; for (i = 0; i < 500000; i++) print i "," (i > 0) }' > long.csv
 [ "$(echo 0.25 | "$PROGRAM" apply --table long.csv)" = 0.25 ]
