@@ -52,13 +52,29 @@ fn is_too_high(positives: Size, size: Size, floor: Floor) -> Bool {
 pub fn fit(take examples: List<Example>, floor: Floor) -> Table {
   require not examples.is_empty()
 
-  // Any sample gets a table. So the check that each probability is from 0 to 1 never fails.
+  // The check that each probability is from 0 to 1 never fails.
   claim never panics
   claim terminates
 
+  // Any sample gets a table, unless its own share of positives or negatives is below the floor.
+  claim succeeds == has_enough_of_each(examples, floor)
+  claim if floor == 0.0 { succeeds }
+
+  // No margin gets a probability beyond the floor.
+  claim if succeeds {
+    every margin: Margin { is_within(result.calibrate(margin), floor) }
+  }
+
+  // Two blocks are only pooled if they violate order or tie, or one of them is beyond the floor.
+  claim before Block.joined(lower, upper) {
+    lower.probability >= upper.probability
+      or lower.probability < floor
+      or share_of_negatives(upper) < floor
+  }
+
   // Every example is in a block of the table, and every row is at an example's margin.
   claim if succeeds {
-    every example in examples { has_block_around(result, example.margin, examples) }
+    every example in examples { has_block_around(result, example.margin, examples, floor) }
   }
 
   claim if succeeds {
@@ -67,19 +83,44 @@ pub fn fit(take examples: List<Example>, floor: Floor) -> Table {
     }
   }
 
+  refuse_if_too_uneven(examples, floor)
+
   spec given = examples
   examples.sort_by(example => example.margin)
+  var blocks = pool(examples)
+  pool_lowest(edit blocks, floor, proof_only(examples))
+  pool_highest(edit blocks, floor, proof_only(examples))
+  proof if blocks.size == 1 { lone_block_is_within(given, examples, floor, blocks) }
+  prove blocks[0].probability >= floor
+  prove share_of_negatives(blocks[blocks.size - 1]) >= floor
+  table = table_of(blocks)
+  proof table_fits(given, examples, floor, blocks, table)
+  proof table_is_within(examples, floor, blocks, table)
+  table
+}
+
+// A table's mean over its sample is the sample's own share, so that has to be within the floor too.
+fn refuse_if_too_uneven(examples: [Example], floor: Floor) {
+  require not examples.is_empty()
+
+  claim succeeds == has_enough_of_each(examples, floor)
+
   (positives, size) = (examples.count(example => example.is_positive), examples.size)
   if share(positives, size) < floor or is_too_high(positives, size, floor) {
     fail TooUneven { positives, size }
   }
+}
 
-  var blocks = pool(examples)
-  pool_lowest(edit blocks, floor)
-  pool_highest(edit blocks, floor)
-  table = table_of(blocks)
-  proof table_fits(given, examples, blocks, table)
-  table
+spec fn has_enough_of_each(examples: [Example], floor: Floor) -> Bool {
+  Share { positives, size } = share_in(examples)
+  0 <= positives <= size <= Int.max_value()
+    and F64(positives) / F64(size) >= floor
+    and F64(size - positives) / F64(size) >= floor
+}
+
+// The upper bound allows for rounding, since as floats 17 / 25 is above 1 - 0.32.
+spec fn is_within(probability: F64, floor: Floor) -> Bool {
+  floor <= probability <= 1.0 - floor + 1e-15 and (floor == 0.0 or 0.0 < probability < 1.0)
 }
 
 // The table doesn't mislead: of the examples that get a probability, just that share are positive.
@@ -88,7 +129,9 @@ pub proof fn fit_is_calibrated(examples: List<Example>, floor: Floor, example: E
 
   claim if fit(examples, floor) returns table { is_calibrated_at(table, example.margin, examples) }
 
-  if fit(examples, floor) returns table { blocks_are_calibrated(table, example.margin, examples) }
+  if fit(examples, floor) returns table {
+    blocks_are_calibrated(table, example.margin, examples, floor)
+  }
 }
 
 pub spec fn is_calibrated_at(table: Table, margin: Margin, examples: [Example]) -> Bool {
@@ -106,16 +149,22 @@ spec fn is_share(probability: F64, share: Share) -> Bool {
     and probability == F64(share.positives) / F64(share.size)
 }
 
-spec fn has_block_around(table: Table, margin: Margin, examples: [Example]) -> Bool {
+spec fn has_block_around(table: Table, margin: Margin, examples: [Example], floor: Floor) -> Bool {
   any low in table.endpoints {
     any high in table.endpoints {
-      low.margin <= margin <= high.margin and is_block(low, high, table, examples)
+      low.margin <= margin <= high.margin and is_block(low, high, table, examples, floor)
     }
   }
 }
 
 // Whether the rows `low` and `high` are the two ends of a block that's true to the sample.
-spec fn is_block(low: Endpoint, high: Endpoint, table: Table, examples: [Example]) -> Bool {
+spec fn is_block(
+  low: Endpoint,
+  high: Endpoint,
+  table: Table,
+  examples: [Example],
+  floor: Floor,
+) -> Bool {
   whole = share_between(examples, low.margin, high.margin)
 
   // Both rows have the block's share of positives, and no other row does.
@@ -131,7 +180,12 @@ spec fn is_block(low: Endpoint, high: Endpoint, table: Table, examples: [Example
     }
   }
 
-  has_share and is_alone and (examples.size > max_exact_size or had_to_be_pooled)
+  // A floor may pool the two end blocks further, as `pool_lowest` and `pool_highest` claim.
+  is_at_an_end = (every example in examples { low.margin <= example.margin })
+    or every example in examples { example.margin <= high.margin }
+
+  is_exempt = examples.size > max_exact_size or (floor > 0.0 and is_at_an_end)
+  has_share and is_alone and (is_exempt or had_to_be_pooled)
 }
 
 spec fn share_between(examples: [Example], low: Margin, high: Margin) -> Share {
@@ -257,11 +311,41 @@ fn ties_from(sorted: [Example], start: Size) -> Block {
   Block.new(start, end, margin, margin, positives)
 }
 
-// Neither of these runs out of blocks, since the whole sample's share is within the floor.
-fn pool_lowest(edit blocks: List<Block>, floor: Floor) {
+// Whether the blocks rise, hold every example once, and are true to their examples.
+spec fn divides(blocks: [Block], sorted: [Example]) -> Bool {
+  blocks.size > 0
+    and covers(blocks, sorted.size)
+    and is_rising(blocks)
+    and every block in blocks { describes(block, sorted) }
+}
+
+// A pooled share lies between those of its parts, so pooling an end can't break the order. But a
+// proof has to allow for any rounding, so this and `pool_highest` keep `pool`'s test of that.
+fn pool_lowest(edit blocks: List<Block>, floor: Floor, sorted: ProofOnly<[Example]>) {
+  proved require is_pooled(blocks, sorted, floor)
+
+  claim is_pooled(blocks, sorted, floor)
+  claim blocks.size == 1 or blocks[0].probability >= floor
+
+  // It pools no more than it has to, and leaves the other blocks alone.
+  claim before Block.joined(lower, upper) {
+    lower.probability < floor or lower.probability >= upper.probability
+  }
+
+  spec given = old blocks
+  claim if given[0].probability >= floor { identical(blocks, given) }
+  claim blocks.size <= given.size
+    and every at in 1..blocks.size { identical(blocks[at], given[at + given.size - blocks.size]) }
+
   var lowest = blocks[0], taken = 1
-  while lowest.probability < floor {
-    lowest = lowest.joined(blocks[taken])
+  while blocks.get(taken) is some(next)
+      and (lowest.probability < floor or lowest.probability >= next.probability) {
+    invariant 1 <= taken <= blocks.size and describes(lowest, sorted)
+    invariant lowest.start == 0 and lowest.end == blocks[taken - 1].end
+    invariant lowest.low <= lowest.high
+    invariant if blocks[0].probability >= floor { taken == 1 and identical(lowest, blocks[0]) }
+
+    lowest = lowest.joined(next)
     taken += 1
   }
 
@@ -269,15 +353,45 @@ fn pool_lowest(edit blocks: List<Block>, floor: Floor) {
   blocks[0] = lowest
 }
 
-fn pool_highest(edit blocks: List<Block>, floor: Floor) {
-  var kept = blocks.size - 1, highest = blocks[kept]
-  while is_too_high(highest.positives, highest.end - highest.start, floor) {
-    kept -= 1
-    highest = blocks[kept].joined(highest)
+fn pool_highest(edit blocks: List<Block>, floor: Floor, sorted: ProofOnly<[Example]>) {
+  proved require is_pooled(blocks, sorted, floor)
+
+  claim is_pooled(blocks, sorted, floor)
+  claim blocks.size == 1 or share_of_negatives(blocks[blocks.size - 1]) >= floor
+
+  claim before Block.joined(lower, upper) {
+    share_of_negatives(upper) < floor or lower.probability >= upper.probability
   }
 
+  spec given = old blocks
+  claim if share_of_negatives(given[given.size - 1]) >= floor { identical(blocks, given) }
+  claim blocks.size <= given.size
+    and every at in 0..blocks.size - 1 { identical(blocks[at], given[at]) }
+
+  var kept = blocks.size - 1, highest = blocks[kept]
+  while blocks.get(kept - 1) is some(previous)
+      and (is_too_high(highest.positives, highest.end - highest.start, floor)
+        or previous.probability >= highest.probability) {
+    invariant 0 <= kept < blocks.size and describes(highest, sorted)
+    invariant highest.start == blocks[kept].start and highest.end == sorted.size
+    invariant highest.low <= highest.high
+    invariant if share_of_negatives(blocks[blocks.size - 1]) >= floor {
+      kept == blocks.size - 1 and identical(highest, blocks[kept])
+    }
+
+    highest = previous.joined(highest)
+    kept -= 1
+  }
+
+  prove may_be_divisible(highest, sorted, floor) or is_indivisible(highest, sorted)
   blocks.truncate(kept)
   blocks.push(highest)
+}
+
+spec fn share_of_negatives(block: Block) -> F64 {
+  claim result >= 0.0
+
+  F64(block.end - block.start - block.positives) / F64(block.end - block.start)
 }
 
 fn Block.endpoint(self, margin: Margin) -> Endpoint {

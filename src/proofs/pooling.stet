@@ -78,13 +78,15 @@ proof fn first_outweighs_the_whole(first: Share, last: Share) {
   claim first.is_at_least(first.plus(last))
 }
 
-// All that `pool` claims of its blocks.
-spec fn is_pooled(blocks: [Block], sorted: [Example]) -> Bool {
-  is_sorted(sorted)
-    and covers(blocks, sorted.size)
-    and is_rising(blocks)
-    and (every block in blocks { describes(block, sorted) })
-    and (sorted.size > max_exact_size or every block in blocks { is_indivisible(block, sorted) })
+spec fn may_be_divisible(block: Block, sorted: [Example], floor: Floor) -> Bool {
+  sorted.size > max_exact_size or (floor > 0.0 and (block.start == 0 or block.end == sorted.size))
+}
+
+// What's left of `pool`'s claims once the ends have been pooled.
+spec fn is_pooled(blocks: [Block], sorted: [Example], floor: Floor) -> Bool {
+  is_sorted(sorted) and divides(blocks, sorted) and every block in blocks {
+    may_be_divisible(block, sorted, floor) or is_indivisible(block, sorted)
+  }
 }
 
 // All that `table_of` claims of its table.
@@ -99,20 +101,26 @@ spec fn lists(table: Table, blocks: [Block]) -> Bool {
 }
 
 // Restates the claims of `pool` and `table_of` in terms of the unsorted sample and the table.
-proof fn table_fits(examples: [Example], sorted: [Example], blocks: [Block], table: Table) {
-  require is_permutation(sorted, examples), is_pooled(blocks, sorted), lists(table, blocks)
+proof fn table_fits(
+  examples: [Example],
+  sorted: [Example],
+  floor: Floor,
+  blocks: [Block],
+  table: Table,
+) {
+  require is_permutation(sorted, examples), is_pooled(blocks, sorted, floor), lists(table, blocks)
 
-  claim every example in examples { has_block_around(table, example.margin, examples) }
+  claim every example in examples { has_block_around(table, example.margin, examples, floor) }
   claim every row in table.endpoints {
     any example in examples { example.margin == row.margin }
   }
 
   prove every position in 0..sorted.size {
-    has_block_around(table, sorted[position].margin, examples)
+    has_block_around(table, sorted[position].margin, examples, floor)
   } by {
     position_is_covered(blocks, sorted.size, position)
     if blocks.find_where(block => block.start <= position < block.end) is some(at) {
-      block_is_listed(examples, sorted, blocks, table, at, sorted[position].margin)
+      block_is_listed(examples, sorted, floor, blocks, table, at, sorted[position].margin)
     }
   }
 
@@ -124,6 +132,52 @@ proof fn table_fits(examples: [Example], sorted: [Example], blocks: [Block], tab
       prove sorted[position].margin == row.margin
     }
   }
+}
+
+// A single block has the sample's own shares.
+proof fn lone_block_is_within(
+  examples: [Example],
+  sorted: [Example],
+  floor: Floor,
+  blocks: [Block],
+) {
+  require is_permutation(sorted, examples), has_enough_of_each(examples, floor)
+  require divides(blocks, sorted), blocks.size == 1
+
+  claim blocks[0].probability >= floor and share_of_negatives(blocks[0]) >= floor
+
+  prove share_in(examples) == share_in(sorted)
+  prove blocks[0].positives == share_in(sorted).positives
+}
+
+// Every answer lies between the probabilities of the two end blocks.
+proof fn table_is_within(sorted: [Example], floor: Floor, blocks: [Block], table: Table) {
+  require sorted.size <= 1 << 48, divides(blocks, sorted), lists(table, blocks)
+  require blocks[0].probability >= floor, share_of_negatives(blocks[blocks.size - 1]) >= floor
+
+  claim every margin: Margin { is_within(table.calibrate(margin), floor) }
+
+  highest = blocks[blocks.size - 1]
+  negatives_leave_room(highest.positives, highest.end - highest.start, floor)
+  prove every row in table.endpoints {
+    blocks[0].probability <= row.probability <= highest.probability
+  } by {
+    if blocks.find_where(block => is_end_of(row, block)) is some(at) {
+      if at > 0 { probabilities_rise(blocks, 0, at) }
+      if at < blocks.size - 1 { probabilities_rise(blocks, at, blocks.size - 1) }
+    }
+  }
+
+  prove every margin: Margin {
+    table.endpoints[0].probability <= table.calibrate(margin) <= table.last().probability
+  }
+}
+
+proof fn negatives_leave_room(positives: Size, size: Size, floor: Floor) {
+  require 0 < size <= 1 << 48, positives <= size, F64(size - positives) / F64(size) >= floor
+
+  claim F64(positives) / F64(size) <= 1.0 - floor + 1e-15
+  claim if floor > 0.0 { F64(positives) / F64(size) < 1.0 }
 }
 
 proof fn position_is_covered(blocks: [Block], size: Int, position: Int) {
@@ -149,15 +203,16 @@ proof fn probabilities_rise(blocks: [Block], earlier: Int, later: Int) {
 proof fn block_is_listed(
   examples: [Example],
   sorted: [Example],
+  floor: Floor,
   blocks: [Block],
   table: Table,
   at: Int,
   margin: Margin,
 ) {
-  require is_permutation(sorted, examples), is_pooled(blocks, sorted), lists(table, blocks)
+  require is_permutation(sorted, examples), is_pooled(blocks, sorted, floor), lists(table, blocks)
   require 0 <= at < blocks.size, blocks[at].low <= margin <= blocks[at].high
 
-  claim has_block_around(table, margin, examples)
+  claim has_block_around(table, margin, examples, floor)
 
   block = blocks[at]
   prove describes(block, sorted)
@@ -177,7 +232,7 @@ proof fn block_is_listed(
     if table.endpoints.first_where(
       row => row.margin == block.high and row.probability == block.probability
     ) is some(high) {
-      ends_are_a_block(examples, sorted, block, table, low, high)
+      ends_are_a_block(examples, sorted, floor, block, table, low, high)
     }
   }
 }
@@ -185,6 +240,7 @@ proof fn block_is_listed(
 proof fn ends_are_a_block(
   examples: [Example],
   sorted: [Example],
+  floor: Floor,
   block: Block,
   table: Table,
   low: Endpoint,
@@ -192,17 +248,27 @@ proof fn ends_are_a_block(
 ) {
   require is_permutation(sorted, examples), is_sorted(sorted), describes(block, sorted)
   require block.start == 0 or sorted[block.start - 1].margin < block.low
-  require sorted.size > max_exact_size or is_indivisible(block, sorted)
+  require may_be_divisible(block, sorted, floor) or is_indivisible(block, sorted)
   require low.margin == block.low, low.probability == block.probability
   require high.margin == block.high, high.probability == block.probability
   require every row in table.endpoints {
     if row.probability == block.probability { row.margin == block.low or row.margin == block.high }
   }
 
-  claim is_block(low, high, table, examples)
+  claim is_block(low, high, table, examples, floor)
 
   range_is_a_slice(examples, sorted, low.margin, high.margin, block.start, block.end)
-  if sorted.size <= max_exact_size {
+  if block.start == 0 {
+    prove every example in sorted { low.margin <= example.margin }
+    prove every example in examples { low.margin <= example.margin }
+  }
+
+  if block.end == sorted.size {
+    prove every example in sorted { example.margin <= high.margin }
+    prove every example in examples { example.margin <= high.margin }
+  }
+
+  if not may_be_divisible(block, sorted, floor) {
     prove every cut: Margin {
       if low.margin <= cut <= high.margin {
         share_between(examples, low.margin, cut)
@@ -244,15 +310,15 @@ proof fn range_is_a_slice(
 
 // No two blocks have the same probability, so the examples that get one are just those of its
 // block.
-proof fn blocks_are_calibrated(table: Table, margin: Margin, examples: [Example]) {
-  require has_block_around(table, margin, examples)
-  require every example in examples { has_block_around(table, example.margin, examples) }
+proof fn blocks_are_calibrated(table: Table, margin: Margin, examples: [Example], floor: Floor) {
+  require has_block_around(table, margin, examples, floor)
+  require every example in examples { has_block_around(table, example.margin, examples, floor) }
 
   claim is_calibrated_at(table, margin, examples)
 
   prove every low in table.endpoints {
     every high in table.endpoints {
-      if low.margin <= margin <= high.margin and is_block(low, high, table, examples) {
+      if low.margin <= margin <= high.margin and is_block(low, high, table, examples, floor) {
         is_calibrated_at(table, margin, examples)
       }
     }
