@@ -91,8 +91,6 @@ pub fn fit(take examples: List<Example>, floor: Floor) -> Table {
   pool_lowest(edit blocks, floor, proof_only(examples))
   pool_highest(edit blocks, floor, proof_only(examples))
   proof if blocks.size == 1 { lone_block_is_within(given, examples, floor, blocks) }
-  prove blocks[0].probability >= floor
-  prove share_of_negatives(blocks[blocks.size - 1]) >= floor
   table = table_of(blocks)
   proof table_fits(given, examples, floor, blocks, table)
   proof table_is_within(examples, floor, blocks, table)

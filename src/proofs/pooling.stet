@@ -118,7 +118,6 @@ proof fn table_fits(
   prove every position in 0..sorted.size {
     has_block_around(table, sorted[position].margin, examples, floor)
   } by {
-    position_is_covered(blocks, sorted.size, position)
     if blocks.find_where(block => block.start <= position < block.end) is some(at) {
       block_is_listed(examples, sorted, floor, blocks, table, at, sorted[position].margin)
     }
@@ -180,17 +179,6 @@ proof fn negatives_leave_room(positives: Size, size: Size, floor: Floor) {
   claim if floor > 0.0 { F64(positives) / F64(size) < 1.0 }
 }
 
-proof fn position_is_covered(blocks: [Block], size: Int, position: Int) {
-  require covers(blocks, size), 0 <= position < size
-
-  claim any block in blocks { block.start <= position < block.end }
-
-  start = blocks[blocks.size - 1].start
-  if position < start {
-    position_is_covered(blocks[..blocks.size - 1], start, position)
-  }
-}
-
 proof fn probabilities_rise(blocks: [Block], earlier: Int, later: Int) {
   require is_rising(blocks), 0 <= earlier < later < blocks.size
   decreases later
@@ -215,7 +203,6 @@ proof fn block_is_listed(
   claim has_block_around(table, margin, examples, floor)
 
   block = blocks[at]
-  prove describes(block, sorted)
   prove block.start == 0 or sorted[block.start - 1].margin < block.low
   prove every row in table.endpoints {
     if row.probability == block.probability { row.margin == block.low or row.margin == block.high }
@@ -258,16 +245,6 @@ proof fn ends_are_a_block(
   claim is_block(low, high, table, examples, floor)
 
   range_is_a_slice(examples, sorted, low.margin, high.margin, block.start, block.end)
-  if block.start == 0 {
-    prove every example in sorted { low.margin <= example.margin }
-    prove every example in examples { low.margin <= example.margin }
-  }
-
-  if block.end == sorted.size {
-    prove every example in sorted { example.margin <= high.margin }
-    prove every example in examples { example.margin <= high.margin }
-  }
-
   if not may_be_divisible(block, sorted, floor) {
     prove every cut: Margin {
       if low.margin <= cut <= high.margin {
