@@ -28,8 +28,9 @@ Without `--out`, `fit` prints the table. `apply` reads its margins from a file i
 pipe or file can't give both the table and the margins, or the table and the sample, though a
 terminal can.
 
-The exit code is 1 if a file is bad or can't be read or written, and 2 for a wrong command line, or
-for weights in a place that the sandbox refuses, such as /dev/shm. It's 3 for `check`'s alarm.
+The exit code is 1 if a file is bad or can't be read or written, or if no table can keep to
+`--floor`. It's 2 for a wrong command line, or for weights in a place that the sandbox refuses, such
+as /dev/shm, and 3 for `check`'s alarm.
 
 | File | What it holds |
 |-|-|
@@ -50,6 +51,26 @@ the spaces that begin a line, since blank lines are skipped. The other files nee
 The scorer is in legacy/. It runs in a sandbox, where the weights are the only file of yours that
 it can read. A sample of 3 million rows of 20 features takes about 10 seconds and 60 MB to fit,
 and about as long and 90 MB to check.
+
+## Keeping a table away from 0 and 1
+A table's lowest block often holds only negatives, and its highest only positives. It then calls
+some margins impossible and others certain, and one surprise makes `check`'s `log_loss` `inf`. If
+you rely on that loss, or take the logarithm or the odds of a probability, fit with `--floor P`.
+
+    $ out/calibrate fit --weights weights.txt --floor 0.01 sample.csv
+    margin,probability
+    -1,0.5
+    3,0.5
+
+P is from 0 to 0.5, and is 0 if it's left out. The lowest block is pooled with the one above it
+until its probability is at least P, and then the highest with the one below it until its
+probability is at most 1 − P. The blocks between are left alone. Nothing is clipped, so each
+probability is still its block's share of positives. A small sample, as here, may end up flat.
+
+Any P above 0 rules out 0 and 1, so choose a small one. A larger one tells fewer of the extreme
+margins apart. **If the whole sample's share of positives is below P or above 1 − P,** even a flat
+table would be too, so `fit` exits with 1 and writes nothing. If positives are rare, keep P well
+below their share.
 
 ## Checking a table
 `check` scores a labeled sample as `fit` does, and gives each example the probability that `apply`
@@ -111,16 +132,20 @@ report exits with 0, however poor the table is.
   within ±1e12 and at least 1e-12 apart. More extreme endpoints are only tested.
 
 **Fitting**
-- Once it's scored, any sample of one example or more gets a table, unless memory runs out. Every
-  probability in it is from 0 to 1.
+- Once it's scored, any sample of one example or more gets a table, unless memory runs out. It's
+  refused just if its share of positives or of negatives is below the floor, and so never with a
+  floor of 0. Every probability in the table is from 0 to 1.
+- A table with a floor of P gives no margin a probability below P, or above 1 − P by more than a
+  rounding error of 1e-15. If P is above 0, it gives none exactly 0 or 1. Reading P is only tested.
 - Every example lies in a block of the table. A block's probability is the share of positives among
   all the examples whose margins lie in it. The table has that value at both of the block's ends,
   which are margins from the sample, and it has no other rows.
 - Of the sample's examples that the table gives some probability, just that share are positive.
-- Two blocks are only pooled if the lower one's probability is at least the upper one's, and no two
-  blocks of the table have the same probability.
-- No block could be cut, between two margins, into parts whose exact shares rise. This is proved for
-  up to 30 million examples. In a far larger sample, shares that round to one float count as a tie.
+- Two blocks are only pooled if the lower one's probability is at least the upper one's, or one of
+  them is beyond the floor. No two blocks of the table have the same probability.
+- No block could be cut, between two margins, into parts whose exact shares rise, apart from the
+  two end blocks if the floor is above 0. This is proved for up to 30 million examples. In a far
+  larger sample, shares that round to one float count as a tie.
 
 **Checking**
 - Once it's scored, any sample of one example or more gets its counts, losses and bins, unless
@@ -129,7 +154,7 @@ report exits with 0, however poor the table is.
   same bin. Each bin's counts, and its lowest and highest probability, are those of its examples.
 - The bins are just those that r × N / n gives, lowest first, and none is empty.
 - A fitted table's calibration error is exactly 0 on the examples that it was fitted to, with any
-  number of bins. That its file reads back as the same table is only tested.
+  floor and any number of bins. That its file reads back as the same table is only tested.
 - The order of the scored examples changes no number in the report, even by a rounding error.
 
 **Reading a table**
@@ -166,6 +191,8 @@ report exits with 0, however poor the table is.
   that overflows on the way is refused.
 - Reading and writing the files, including that a table reads back exactly.
 - That the fit is the best monotone one, by comparing it with a formula that does no pooling.
+- That a floor gives just the table that's described above, by comparing it with a plain model that
+  works in whole numbers.
 - The rest of the report: `below_table`, `above_table`, `certain_and_wrong`, the three losses,
   `predicted`, `observed` and the size of `calibration_error`. They're compared with their plain
   definitions, on generated samples and on one of 3 million rows.
