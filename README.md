@@ -132,27 +132,28 @@ report exits with 0, however poor the table is.
   within ±1e12 and at least 1e-12 apart. More extreme endpoints are only tested.
 
 **Fitting**
-- Once it's scored, any sample of one example or more gets a table, unless memory runs out. It's
-  refused just if its share of positives or of negatives is below the floor, and so never with a
-  floor of 0. Every probability in the table is from 0 to 1.
+- A scored sample of one example or more is refused if its share of positives or of negatives is
+  below the floor, which never happens with a floor of 0. Otherwise it gets a table, unless memory
+  runs out. Every probability in the table is from 0 to 1.
 - A table with a floor of P gives no margin a probability below P, or above 1 − P by more than a
-  rounding error of 1e-15. If P is above 0, it gives none exactly 0 or 1. Reading P is only tested.
+  rounding error of 1e-15. If P is above 0, it gives none exactly 0 or 1.
 - Every example lies in a block of the table. A block's probability is the share of positives among
   all the examples whose margins lie in it. The table has that value at both of the block's ends,
   which are margins from the sample, and it has no other rows.
-- Of the sample's examples that the table gives some probability, just that share are positive.
+- The table is true to its own sample: of the examples that it gives 0.25, exactly a quarter are
+  positive, and likewise for every other probability.
 - Two blocks are only pooled if the lower one's probability is at least the upper one's, or one of
   them is beyond the floor. No two blocks of the table have the same probability.
-- No block could be cut, between two margins, into parts whose exact shares rise, apart from the
-  two end blocks if the floor is above 0. This is proved for up to 30 million examples. In a far
-  larger sample, shares that round to one float count as a tie.
+- No block could be split at a margin so that its upper part has a larger share of positives than
+  its lower part. With a floor above 0, this leaves out the two end blocks. It's proved for up to 30
+  million examples. In a far larger sample, shares that round to one float count as a tie.
 
 **Checking**
 - Once it's scored, any sample of one example or more gets its counts, losses and bins, unless
   memory runs out. The counts of examples and positives are right.
 - Every example is counted in exactly one bin, and examples with the same probability are in the
   same bin. Each bin's counts, and its lowest and highest probability, are those of its examples.
-- The bins are just those that r × N / n gives, lowest first, and none is empty.
+- The bins follow the rule in "Checking a table". The lowest comes first, and none is empty.
 - A fitted table's calibration error is exactly 0 on the examples that it was fitted to, with any
   floor and any number of bins. That its file reads back as the same table is only tested.
 - The order of the scored examples changes no number in the report, even by a rounding error.
@@ -161,9 +162,11 @@ report exits with 0, however poor the table is.
 - A file only gives a table if there's nothing but blank space after its last line feed, as long as
   it doesn't change while it's read. That a whole table is accepted is only tested.
 
-**The commands.** These proofs start at the parsed lines, so they rely on the reading being right.
-- C isn't asked to load the weights until the system has said that they're an ordinary file with a
-  UTF-8 name, or else a folder or missing, which C refuses.
+**The commands.** These proofs start at the parsed options and lines, and stop short of the exit
+code. Reading the options, reading every line of the right file, and the exit codes are only tested.
+- Weights that the system says are a pipe, a socket or a device are refused before C is asked to
+  load anything. So is an existing file whose name isn't UTF-8. It isn't proved that C then finds
+  the same file under that name, and with /dev/stdin it doesn't.
 - A row whose length isn't the count that the C scorer gave for its weights never reaches C.
 - Each row that's parsed from the sample reaches the fit or the check, with its label and the margin
   that C gave for its features. No table or report is saved or printed until all of them have.
@@ -176,9 +179,10 @@ report exits with 0, however poor the table is.
   that `--out` gets the same, is only tested.
 - `apply` prints no answer until it has read all its input. If it succeeds, it has printed just one
   line for each margin that it parsed, in order, with that margin's probability.
-- Unless it fails, `check` prints just the whole text that was made from its report, even when it
-  raises the alarm. It then exits with 3 just if there's a limit and the error was found to be above
-  it. That the text and that comparison are right is only tested.
+- Unless it fails, `check` prints the whole text that was made from its report and nothing else, even
+  when it raises the alarm. It raises the alarm exactly when its comparison finds the error above
+  `--max-error`. That the text and the comparison are right, and that the alarm comes out as exit
+  code 3, is only tested.
 
 ## What's checked as it runs
 - Every margin is finite as it arrives from C. The scorer reports an overflow itself, and that row
