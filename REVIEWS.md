@@ -67,3 +67,55 @@ These use README.md's weights.txt, sample.csv and table.csv. Each was seen in a 
   replaced by a rename just as a run starts get `Permission denied`. Under `ulimit -f 100`, `fit`
   panics with "too many open files", and under `ulimit -f 1000` it works.
 - NOTES.md's open question still stands: a sample that's too uneven for the floor is refused.
+
+## 2027-01-07, of 3a7001b
+A second review of the same code, which looked where the one above didn't. One more bug, again a
+refusal that comes from the sandbox. No wrong number was found. The bugs above are still open.
+
+**Tried,** in a release build
+- 1,500 generated samples against a build from before `--floor`, with ties, -0 and shuffled rows.
+  The tables were the same, byte for byte.
+- Rows of 1 to a million features, around each power of two. Every margin was right to its last bit.
+  Numbers with 60 decimals, subnormal ones and ones halfway between two floats aren't slow to read.
+- Inputs that arrive a few bytes at a time, named pipes, sockets, and odd endings at a terminal.
+- `--out` through `..`, a linked folder, /proc and open descriptors. It never replaced an input.
+- 16,000 runs of `apply` and `check` while two fits kept replacing their table. Each answered from
+  one whole table. A sample that's replaced during a run is read whole, and an emptied one is refused.
+- `nohup`, Ctrl-C, Ctrl-Z, one core, a busy machine, an empty environment, a removed working folder,
+  a moved or linked program, and files that belong to another user.
+
+### Bugs
+**4. Root can't use weights that are private to another user, or run the program from such a folder.**
+That's what happens under `sudo`, or in a container with an analyst's folder mounted. As root, with
+README.md's files and out/ in the folder home:
+
+    chown -R 1234:1234 home; chmod 750 home; cd home
+    cat weights.txt                                        # works
+    /elsewhere/out/calibrate fit --weights weights.txt sample.csv
+    out/calibrate apply --table table.csv margins
+
+- Right: the table and the answers, or else a refusal that gives the true reason. These weights are
+  an ordinary file that the caller can read, in none of the places that README.md or NOTES.md rules out.
+- Seen: `fit` and `check` say `weights.txt: Permission denied`, and exit with 1. So do another user's
+  weights of mode 600, in any folder. A sample or a table that's just as private is accepted.
+- Seen: the copy in home/out can't run at all, even for `apply` or `--help`, which score nothing. It
+  says `the system couldn't run …/run (error 13)` and exits with 2, which README.md gives for a wrong
+  command line. After `chmod 755 home`, that copy fits these weights.
+
+### For the owner to decide
+- **A scorer that's backwards gets a flat table with no warning, and passes the alarm.** With every
+  weight's sign flipped, 30,000 examples gave 0.502 for every margin. On 30,000 fresh ones,
+  `check --max-error 0.01` exited with 0. Only `brier`, at `baseline_brier`, shows it. So the question
+  above, of whether `fit` should say that a table is flat, matters without a floor too.
+- **A busy machine slows scoring far more than its share.** Beside 16 busy processes on 4 cores, a
+  fit of 3 million rows took 163 seconds instead of 10, while `apply` was only 4.5 times slower. And
+  16 fits of 300,000 rows took 28 seconds together, though one alone takes under a second.
+- **An error message can go into an input.** `fit --weights weights.txt sample.csv >> sample.csv 2>&1`
+  is refused, but the refusal is added to the sample, so the next fit fails on line 5. `check`'s alarm
+  does the same with `2>>`. Should rule 7 in NOTES.md cover standard error?
+- **/dev/stdin starts a redirected file again from its top.** In
+  `{ head -n 4 > /dev/null; calibrate check … /dev/stdin; } < all.csv`, the four skipped rows are
+  counted, which hid an alarm. `cat /dev/stdin` does the same on Linux, but `fit` and `check` have no
+  other way to read standard input, since `-` is refused.
+- **A repeated option silently takes its last value.** `--max-error 0 --max-error 1` raises no alarm,
+  and `--floor 0.1 --floor 0` gives a table with 0 and 1 in it.
