@@ -120,6 +120,19 @@ tail -n 1 out | grep -q 'above the limit'
 expect_exit 1 sh -c "$alarm > /dev/full"
 expect_text err 'the disk is full'
 
+# A message is left out if it would go into an input, or into the table at --out.
+expect_silent() {
+  cp "$2" before
+  expect_exit "$1" sh -c "\"\$PROGRAM\" $3"
+  cmp before "$2" || { echo "$3: $2 was changed"; exit 1; }
+}
+
+expect_silent 1 sample.csv 'fit --weights weights.txt sample.csv >> sample.csv 2>&1'
+expect_silent 1 table.csv 'fit --weights weights.txt --out table.csv margins 2>> table.csv'
+expect_silent 3 table.csv \
+  'check --weights weights.txt --table table.csv --max-error 0 drifted.csv 2>> table.csv'
+expect_text out 'calibration_error,1.000000'
+
 # A separate list of margins may be empty.
 : > no_margins
 cat table.csv | expect_exit 0 "$PROGRAM" apply --table /dev/stdin no_margins
