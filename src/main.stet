@@ -41,8 +41,17 @@ claim never uses files.read except [
 claim before io.reader(input) { is_new_input(input) }
 claim before io.reader_or_stdin(input) { is_new_input(input else standard_input) }
 
+// Apart from a wrong command line's, no message goes into an input or the table at --out, even one
+// that the run hasn't opened.
+claim never uses Log except [io.report, cli.report]
+
+claim before io.report(_, _) {
+  any cli.read<Command>(_, _, _, _, _) returned command { messages_spare_files(command) }
+}
+
 const standard_input: Path = "/dev/stdin"
 const standard_output: Path = "/dev/stdout"
+const standard_error: Path = "/dev/stderr"
 const byte_order_mark = "\u{feff}"
 
 // Turns an old linear scorer's margins into probabilities.
@@ -167,6 +176,29 @@ spec fn spares(input: Path, out: Path) -> Bool {
 
 spec fn are_distinct(a: Path, b: Path) -> Bool {
   any io.is_same_file(first, second) returned false { identical(first, a) and identical(second, b) }
+}
+
+spec fn messages_spare_files(command: Command) -> Bool {
+  match command {
+    :fit(options) => messages_spare(options.weights.path())
+      and messages_spare(options.sample.path())
+      and if options.out is some(out) { messages_spare(out.path()) }
+    :apply(options) => messages_spare(options.table.path())
+      and messages_spare(options.margins?.path() else standard_input)
+    :check(options) => messages_spare(options.weights.path())
+      and messages_spare(options.table.path())
+      and messages_spare(options.sample.path())
+  }
+}
+
+// Whether the system has said that a message doesn't change `file`, or couldn't look one of them
+// up.
+spec fn messages_spare(file: Path) -> Bool {
+  is_unknown = any io.is_same_file(first, second) failed _ {
+    identical(first, file) and identical(second, standard_error)
+  }
+
+  spares(file, standard_error) or is_unknown
 }
 
 // Whether the system has said that `next` is none of the inputs that have been opened, or else that

@@ -1,0 +1,89 @@
+#!/usr/bin/env python3
+# Sends standard error into each of a run's files, for each way that the run can end. The simulated
+# machine can't redirect it.
+import os
+import pty
+import socket
+import subprocess
+from pathlib import Path
+
+FILES = {
+    "weights": b"bias 0\n1\n",
+    "sample": b"0,1\n1,2\n",
+    "backwards": b"1,1\n0,2\n",
+    "table": b"margin,probability\n1,0\n2,1\n",
+    "margins": b"1.5\n",
+    "bad": b"x\n",
+}
+
+# Each of these has a message. Standard input comes from the file `bad`.
+RUNS = [
+    (1, "fit --weights bad --out table sample"),
+    (1, "fit --weights weights --out table bad"),
+    (1, "fit --weights weights --out table missing"),
+    (1, "fit --weights loop --out table sample"),
+    (1, "fit --weights weights --out sample sample"),
+    (1, "fit --weights weights --out missing/table sample"),
+    (1, "fit --weights weights /dev/stdin"),
+    (1, "apply --table bad margins"),
+    (1, "apply --table loop margins"),
+    (1, "apply --table table bad"),
+    (1, "apply --table table table"),
+    (1, "apply --table table"),
+    (1, "check --weights missing --table table sample"),
+    (1, "check --weights weights --table bad sample"),
+    (1, "check --weights weights --table table bad"),
+    (3, "check --weights weights --table table --max-error 0 backwards"),
+]
+
+
+def run(command, stderr, stdin):
+    arguments = [os.environ["PROGRAM"], *command.split()]
+    done = subprocess.run(arguments, stdin=stdin, stdout=subprocess.PIPE, stderr=stderr, timeout=60)
+    return done.returncode, done.stdout
+
+
+# Returns how the run ended, what the files then hold, and what's in the one that got standard
+# error. That's opened by a second name, which keeps the old table if a new one is saved.
+def run_into(command, target, mode):
+    for name, text in {**FILES, "log": b""}.items():
+        Path(name).write_bytes(text)
+    Path("second_name").unlink(missing_ok=True)
+    os.link(target, "second_name")
+    with open("second_name", mode) as stderr, open("bad") as stdin:
+        outcome = run(command, stderr, stdin)
+    files = {name: Path(name).read_bytes() for name in FILES}
+    return outcome, files, Path("second_name").read_bytes()
+
+
+os.symlink("loop", "loop")  # The system can't say which file this is.
+for code, command in RUNS:
+    outcome, files, message = run_into(command, "log", "ab")
+    assert outcome[0] == code and message.startswith(b"calibrate: "), (command, outcome, message)
+
+    reads_stdin = command.endswith(("/dev/stdin", "--table table"))
+    for name in FILES:
+        if name in command.split() or (name == "bad" and reads_stdin):
+            for mode in ["ab", "r+b"]:
+                seen = run_into(command, name, mode)
+                assert seen == (outcome, files, FILES[name]), (command, name, mode, seen)
+        else:
+            assert run_into(command, name, "ab")[2] == FILES[name] + message, (command, name)
+
+# A terminal or a socket still gets the message when it's the input too.
+for keyboard, stream in [pty.openpty(), [end.detach() for end in socket.socketpair()]]:
+    os.write(keyboard, b"x\n")
+    assert run("apply --table table", stream, stream) == (1, b"")
+    os.write(stream, b"end")
+    shown = b""
+    while not shown.endswith(b"end"):
+        shown += os.read(keyboard, 1000)
+    assert b"calibrate: standard input: line 1" in shown, shown
+
+# A pipe doesn't, since its next reader would take the message for data.
+os.mkfifo("fifo")
+fifo = os.open("fifo", os.O_RDWR)
+os.write(fifo, b"x\n")
+assert run("apply --table table fifo", fifo, subprocess.DEVNULL) == (1, b"")
+os.write(fifo, b"end")
+assert os.read(fifo, 1000) == b"end"
