@@ -13,8 +13,9 @@
 5. A row with the wrong number of features never reaches the C scorer.
 6. A block's probability is the share of positives among the examples whose margins lie in it, and
    no example is left out.
-7. A fit that fails leaves the old table alone, and no run saves or prints its output into one of its
-   own inputs.
+7. A fit that fails leaves the old table alone. No output, warning or error message goes into one of
+   the run's own inputs, and no message into the table at `--out`. Only the messages of a wrong
+   command line, a crash and a failure to start are exempt.
 8. Neither `apply` nor `check` answers from a table that ends partway through an endpoint's line.
 9. Every table that `fit` writes, or has ever written, is accepted whole and gives the same answers
    as before.
@@ -52,6 +53,8 @@
   socket, or a file that's still open but has been removed, is refused just as a pipe is.
 - A run is refused if the shell sends its output to one of its inputs. With `>`, the shell has
   already emptied that file by then.
+- A pipe or a disk that's both standard error and one of the run's files gets no message, just as a
+  file doesn't. A name that can't be looked up, as in a private folder, is taken to be another file.
 - `apply` with no margins prints nothing and succeeds.
 - `check` reads the weights, then the table and then the sample, and reports the first fault.
 - Probabilities share a bin for certain only if they're exactly equal, so two bins can print the

@@ -32,6 +32,11 @@ The exit code is 1 if a file is bad or can't be read or written, or if no table 
 `--floor`. It's 2 for a wrong command line, or for weights in a place that the sandbox refuses, such
 as /dev/shm, and 3 for `check`'s alarm.
 
+If standard error goes into one of the run's inputs or the table at `--out`, as by `2>> table.csv`,
+the message is left out. The output and the exit code stay the same. A terminal, a socket or a device
+like /dev/null still gets it. **A wrong command line, a crash and a failure to start are exempt,**
+so their messages go wherever you send standard error.
+
 | File | What it holds |
 |-|-|
 | Weights | The line `bias NUMBER`, and then one weight on each line. A line that begins with `#` is skipped. |
@@ -172,6 +177,9 @@ code. Reading the options, reading every line of the right file, and the exit co
   that C gave for its features. No table or report is saved or printed until all of them have.
 - No table, answer or report is saved or printed until the system has said that it isn't going into
   one of the run's inputs. A terminal, a socket or a device like /dev/null may be both input and output.
+- Apart from a wrong command line's, the Stet code prints no message until the system has said that
+  it isn't going into an input or the table at `--out`, or has failed to look up the name. The same
+  devices are let off. That a message is printed everywhere else is only tested.
 - `apply` doesn't open its margins, nor `check` its sample, until the system has said that it isn't
   the table's own pipe or file. A terminal or a device like /dev/null may be both.
 - `fit` saves at most once, to `--out`, and nothing else in the Stet code saves a file. Without

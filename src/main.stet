@@ -100,6 +100,9 @@ Check is cli.Cli {
 
 type Failure { message: Text }
 
+// How a command ended, and what it has to say on standard error.
+data Outcome { exit_code: u8 = 0, message: Text? = none }
+
 fn bad_line(name: Str, line_number: Int, problem: Problem) -> Failure {
   Failure { message: "{name}: line {line_number}: {problem.message()}" }
 }
@@ -415,8 +418,7 @@ fn print_answers(table: Table, margins: [Margin]) {
   })
 }
 
-// Returns the exit code.
-fn check(options: Check) -> u8 {
+fn check(options: Check) -> Outcome {
   claim before OldScorer.load(_) { is_same_for_c(options.weights) }
 
   // The report is never printed into an input.
@@ -445,7 +447,8 @@ fn check(options: Check) -> u8 {
   claim if succeeds {
     any checking.check returned checked {
       is_alarm = options.max_error is some(limit) and report_text.is_error_above(checked, limit)
-      result == if is_alarm { 3 } else { 0 }
+      result.exit_code == (if is_alarm { 3 } else { 0 })
+        and (result.message is not none) == is_alarm
     }
   }
 
@@ -463,29 +466,66 @@ fn check(options: Check) -> u8 {
   io.with_stdout(add => add(text))
 
   if options.max_error is some(limit) and report_text.is_error_above(report, limit) {
-    error = system.unquoted_line(report_text.decimal(report.calibration_error))
-    return io.report(3, "calibrate: the calibration error of {error} is above the limit of {limit}")
+    error = report_text.decimal(report.calibration_error)
+    message = "the calibration error of {error} is above the limit of {limit}"
+    return Outcome { exit_code: 3, message }
   }
 
-  0
+  Outcome {}
+}
+
+fn run(command: Command) -> Outcome {
+  match command {
+    :fit(options) => fit(options)
+    :apply(options) => apply(options)
+    :check(options) => return check(options)
+  }
+
+  Outcome {}
+}
+
+fn would_get_messages(file: Path) -> Bool {
+  // A name that can't be looked up is a fault that the user has to be told of.
+  is_same = io.is_same_file(file, standard_error) catch _ { false }
+  if not is_same { return false }
+
+  stat = io.stat(standard_error) catch _ { return true }
+  stat?.kind is not some(:char_device | :socket)
+}
+
+// Whether standard error goes into one of the command's inputs, or into the table at --out.
+fn would_damage_files(command: Command) -> Bool {
+  claim result or messages_spare_files(command)
+
+  match command {
+    :fit(options) => would_get_messages(options.weights.path())
+      or would_get_messages(options.sample.path())
+      or (options.out is some(out) and would_get_messages(out.path()))
+    :apply(options) => would_get_messages(options.table.path())
+      or would_get_messages(options.margins?.path() else standard_input)
+    :check(options) => would_get_messages(options.weights.path())
+      or would_get_messages(options.table.path())
+      or would_get_messages(options.sample.path())
+  }
 }
 
 fn main() -> u8 {
   command = cli.read<Command>("calibrate") catch e { return cli.report(e) }
-  {
-    match command {
-      :fit(options) => fit(options)
-      :apply(options) => apply(options)
-      :check(options) => return check(options)
-    }
-  } catch e {
+
+  // This is asked first, since a save puts another file under the name at --out.
+  is_silent = would_damage_files(command)
+  outcome = run(command) catch e {
     message = match e {
       Failure(failure) => failure.message
       io.Error(error) => "{error.unquoted()}"
     }
 
-    return io.report(1, "calibrate: {system.unquoted_line(message)}")
+    Outcome { exit_code: 1, message }
   }
 
-  0
+  if outcome.message is some(message) and not is_silent {
+    return io.report(outcome.exit_code, "calibrate: {system.unquoted_line(message)}")
+  }
+
+  outcome.exit_code
 }
