@@ -209,6 +209,35 @@ test "only fit takes a floor" with scenarios {
   })
 }
 
+fn flat_warning(probability: Str) -> Text {
+  "calibrate: warning: the table is flat, and gives every margin the probability {probability}\n"
+}
+
+fn printed_flat_table(endpoints: Str, probability: Str) -> CommandResult {
+  CommandResult { ..printed_table(endpoints), stderr: flat_warning(probability) }
+}
+
+test "a flat table is printed with a warning" with scenarios {
+  with_tool(() => {
+    // The scorer is backwards, every margin is the same, or every label is.
+    expect fit_with_floor("0", "0,-1\n0,-2\n0,-3\n1,-4\n1,-5\n")
+      == printed_flat_table("-5,0.4 -1,0.4", "0.4")
+    expect fit_with_floor("0", tied_rows(7, 1, 3)) == printed_flat_table("7,0.25", "0.25")
+    expect fit_with_floor("0", "0,1\n0,2\n") == printed_flat_table("1,0 2,0", "0")
+    expect fit_with_floor("0", "1,1\n1,2\n") == printed_flat_table("1,1 2,1", "1")
+  })
+}
+
+test "a table that a floor has flattened is saved with a warning" with scenarios {
+  with_tool(() => {
+    write_file("sample.csv", "0,1\n0,2\n0,3\n1,4\n0,5\n1,6\n1,7\n1,8\n")
+    expect run_command("{floor_command} 1e-20 --out t.csv sample.csv")
+      == CommandResult { stderr: flat_warning("0.5") }
+    expect run_command("apply --table t.csv", input: "0\n4.5\n9\n")
+      == CommandResult { stdout: "0.5\n0.5\n0.5\n" }
+  })
+}
+
 test "apply prints a probability for each margin, from a file or standard input" with scenarios {
   with_tool(() => {
     margins = "2\n-7\r\n-0.5\n0.3\n1e9"
