@@ -38,11 +38,14 @@ test "fit prints a table, or saves it" with scenarios {
 type Step = Int where -4 <= it <= 4  // There are few, so that margins often tie.
 type SmallSample = List<(Bool, Step)> where 1 <= it.size <= 12
 
+fn text_of(sample: SmallSample) -> Text {
+  sample.map(((label, step)) => "{Int(label)},0,{F64(step) / 3.0}\n").join("")
+}
+
 test "apply gives a fit's examples their own share of positives" (sample: SmallSample)
     with scenarios {
   with_tool(() => {
-    rows_text = sample.map(((label, step)) => "{Int(label)},0,{F64(step) / 3.0}\n").join("")
-    expect fit_sample(rows_text) == CommandResult {}
+    expect fit_sample(text_of(sample)) == CommandResult {}
 
     margins = sample.map(((_, step)) => "{0.5 - F64(step) / 3.0}\n").join("")
     printed = run_command("apply --table table.csv", input: margins).stdout
@@ -235,6 +238,23 @@ test "a table that a floor has flattened is saved with a warning" with scenarios
       == CommandResult { stderr: flat_warning("0.5") }
     expect run_command("apply --table t.csv", input: "0\n4.5\n9\n")
       == CommandResult { stdout: "0.5\n0.5\n0.5\n" }
+  })
+}
+
+test "fit warns just when apply gives every margin one answer" (sample: SmallSample)
+    with scenarios {
+  with_tool(() => {
+    outcome = fit_sample(text_of(sample), "--floor {each("0", "1e-20", "0.3")}")
+    if outcome.exit_code == 1 {
+      expect outcome.stderr.ends_with("no table can keep to --floor\n")
+      return
+    }
+
+    margins = List.filled_by(41, at => "{F64(at - 20) / 8.0}\n").join("")
+    printed = run_command("apply --table table.csv", input: margins).stdout
+    lines = printed.lines()
+    stderr = if lines.all(line => line == lines[0]) { flat_warning(lines[0]) } else { "" }
+    expect outcome == CommandResult { stderr }
   })
 }
 
@@ -498,9 +518,8 @@ test "a table that fit saved has no calibration error on its own sample" (
   bins: BinCount,
 ) with scenarios {
   with_tool(() => {
-    rows_text = sample.map(((label, step)) => "{Int(label)},0,{F64(step) / 3.0}\n").join("")
-    expect fit_sample(rows_text) == CommandResult {}
-    expect check_sample(rows_text, "--bins {bins}").stdout.lines()[8]
+    expect fit_sample(text_of(sample)) == CommandResult {}
+    expect check_sample(text_of(sample), "--bins {bins}").stdout.lines()[8]
       == "calibration_error,0.000000"
   })
 }
