@@ -57,6 +57,18 @@ The scorer is in legacy/. It runs in a sandbox, where the weights are the only f
 it can read. A sample of 3 million rows of 20 features takes about 10 seconds and 60 MB to fit,
 and about as long and 90 MB to check.
 
+## A flat table
+A table with just one probability tells no margins apart. `fit` still writes it and exits with 0,
+and then warns of it on standard error. Any other successful fit prints nothing there. The likely
+causes are:
+- The scorer is backwards, as when its weights' signs are flipped, or it says nothing of the labels.
+- The sample is very small, or its labels or its margins are all the same.
+- `--floor` has pooled everything. Even the smallest floor can, if the scorer all but separates the
+  labels.
+
+**A nearly flat table gets no warning,** and like a flat one it can pass `--max-error`. So compare
+`brier` with `baseline_brier` in `check`'s report.
+
 ## Keeping a table away from 0 and 1
 A table's lowest block often holds only negatives, and its highest only positives. It then calls
 some margins impossible and others certain, and one surprise makes `check`'s `log_loss` `inf`. If
@@ -66,6 +78,7 @@ you rely on that loss, or take the logarithm or the odds of a probability, fit w
     margin,probability
     -1,0.5
     3,0.5
+    calibrate: warning: the table is flat, and gives every margin the probability 0.5
 
 P is from 0 to 0.5, and is 0 if it's left out. The lowest block is pooled with the one above it
 until its probability is at least P, and then the highest with the one below it until its
@@ -185,6 +198,8 @@ code. Reading the options, reading every line of the right file, and the exit co
 - `fit` saves at most once, to `--out`, and nothing else in the Stet code saves a file. Without
   `--out`, it prints just the text that was made from the fitted table. That this text is right, and
   that `--out` gets the same, is only tested.
+- A fit that succeeds has a warning just when its table gives every margin the same probability.
+  The warning's words, and that it's printed, are only tested.
 - `apply` prints no answer until it has read all its input. If it succeeds, it has printed just one
   line for each margin that it parsed, in order, with that margin's probability.
 - Unless it fails, `check` prints the whole text that was made from its report and nothing else, even

@@ -62,6 +62,20 @@ pub fn Table.calibrate(self, margin: Margin) -> Probability {
   interpolate(below, @endpoints[above], margin)
 }
 
+// Returns the table's one probability, or none if it has several.
+pub fn Table.flat_probability(self) -> Probability? {
+  claim if result is some(probability) {
+    every margin: Margin { @calibrate(margin) == probability }
+  }
+
+  claim if result is none {
+    @calibrate(@endpoints[0].margin) < @calibrate(@last().margin)
+  }
+
+  lowest = @endpoints[0].probability
+  if lowest == @last().probability { lowest } else { none }
+}
+
 // A higher margin never gets a lower probability, however the arithmetic rounds.
 pub proof fn calibrating_keeps_order(table: Table, lower: Margin, higher: Margin) {
   require lower <= higher

@@ -254,7 +254,7 @@ fn load_scorer(weights: cli.File) -> Scorer {
   }
 }
 
-fn fit(options: Fit) {
+fn fit(options: Fit) -> Outcome {
   // C is only asked to load weights that it can open by their name, or that aren't there.
   claim before OldScorer.load(_) { is_same_for_c(options.weights) }
 
@@ -284,6 +284,13 @@ fn fit(options: Fit) {
     any table_file.format returned formatted { io.printed() == formatted.bytes }
   }
 
+  // A flat table gets a warning and no other does, but neither is a failure.
+  claim if succeeds {
+    result.exit_code == 0 and any pooling.fit returned fitted {
+      (result.message is not none) == (fitted.flat_probability() is not none)
+    }
+  }
+
   refuse_unreachable_weights(options.weights)
   refuse_to_overwrite(options.weights, options.out)
   refuse_to_overwrite(options.sample, options.out)
@@ -297,6 +304,10 @@ fn fit(options: Fit) {
 
   text = table_file.format(table)
   io.save_or_print(options.out?.path(), add => add(text))
+
+  probability = table.flat_probability() else return Outcome {}
+  message = "warning: the table is flat, and gives every margin the probability {probability}"
+  Outcome { message }
 }
 
 // Reads until the next line is buffered, and returns its size, with its line feed if it has one.
@@ -477,11 +488,12 @@ fn check(options: Check) -> Outcome {
 fn run(command: Command) -> Outcome {
   match command {
     :fit(options) => fit(options)
-    :apply(options) => apply(options)
-    :check(options) => return check(options)
+    :apply(options) => {
+      apply(options)
+      Outcome {}
+    }
+    :check(options) => check(options)
   }
-
-  Outcome {}
 }
 
 fn would_get_messages(file: Path) -> Bool {

@@ -22,6 +22,10 @@ fn refusal(message: Str) -> CommandResult {
   CommandResult { exit_code: 1, stderr: "calibrate: {message}\n" }
 }
 
+fn flat_warning(probability: Str) -> Text {
+  "calibrate: warning: the table is flat, and gives every margin the probability {probability}\n"
+}
+
 fn fit_sample(text: Str, options: Str = "") -> CommandResult {
   write_file("sample.csv", text)
   run_command("{fit_command} {options} --out table.csv sample.csv")
@@ -42,10 +46,18 @@ fn text_of(sample: SmallSample) -> Text {
   sample.map(((label, step)) => "{Int(label)},0,{F64(step) / 3.0}\n").join("")
 }
 
+fn save_table_of(sample: SmallSample) {
+  outcome = fit_sample(text_of(sample))
+  saved = read_file("table.csv") else panic("there's always a table")
+  values = saved.lines()[1..].filter_map(line => line.cut(',').1)
+  stderr = if values.all(value => value == values[0]) { flat_warning(values[0]) } else { "" }
+  expect outcome == CommandResult { stderr }
+}
+
 test "apply gives a fit's examples their own share of positives" (sample: SmallSample)
     with scenarios {
   with_tool(() => {
-    expect fit_sample(text_of(sample)) == CommandResult {}
+    save_table_of(sample)
 
     margins = sample.map(((_, step)) => "{0.5 - F64(step) / 3.0}\n").join("")
     printed = run_command("apply --table table.csv", input: margins).stdout
@@ -134,6 +146,10 @@ fn printed_table(endpoints: Str) -> CommandResult {
   CommandResult { stdout: "margin,probability\n{endpoints.replace(" ", "\n")}\n" }
 }
 
+fn printed_flat_table(endpoints: Str, probability: Str) -> CommandResult {
+  CommandResult { ..printed_table(endpoints), stderr: flat_warning(probability) }
+}
+
 // Returns the rows of a sample that all have one margin.
 fn tied_rows(margin: Int, positives: Size, negatives: Size) -> Text {
   "1,{margin}\n".repeat(positives) + "0,{margin}\n".repeat(negatives)
@@ -163,7 +179,7 @@ test "a floor of 0 changes nothing, and any other rules out 0 and 1" with scenar
     expect run_command("{fit_command} --floor {each("0", "-0", "0.00e5", "0E-400")} sample.csv")
       == CommandResult { stdout: table_text }
     expect run_command("{fit_command} --floor {each("1e-20", "0.5")} sample.csv")
-      == printed_table("-1,0.5 3,0.5")
+      == printed_flat_table("-1,0.5 3,0.5", "0.5")
   })
 }
 
@@ -200,7 +216,8 @@ test "a floor that isn't a number from 0 to 0.5 exits with 2" with scenarios {
 test "a floor that's too near 0 for a float keeps its sign" with scenarios {
   with_tool(() => {
     tiny = each("1e-400", "0.1E-99999999999999999999", "0.{"0".repeat(400)}9")
-    expect run_command("{fit_command} --floor {tiny} sample.csv") == printed_table("-1,0.5 3,0.5")
+    expect run_command("{fit_command} --floor {tiny} sample.csv")
+      == printed_flat_table("-1,0.5 3,0.5", "0.5")
     expect run_command("{fit_command} --floor -{tiny} sample.csv").exit_code == 2
   })
 }
@@ -210,14 +227,6 @@ test "only fit takes a floor" with scenarios {
     command = each("apply", "{check_command} sample.csv")
     expect run_command("{command} --table table.csv --floor 0").exit_code == 2
   })
-}
-
-fn flat_warning(probability: Str) -> Text {
-  "calibrate: warning: the table is flat, and gives every margin the probability {probability}\n"
-}
-
-fn printed_flat_table(endpoints: Str, probability: Str) -> CommandResult {
-  CommandResult { ..printed_table(endpoints), stderr: flat_warning(probability) }
 }
 
 test "a flat table is printed with a warning" with scenarios {
@@ -518,7 +527,7 @@ test "a table that fit saved has no calibration error on its own sample" (
   bins: BinCount,
 ) with scenarios {
   with_tool(() => {
-    expect fit_sample(text_of(sample)) == CommandResult {}
+    save_table_of(sample)
     expect check_sample(text_of(sample), "--bins {bins}").stdout.lines()[8]
       == "calibration_error,0.000000"
   })

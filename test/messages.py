@@ -18,6 +18,8 @@ FILES = {
 
 # Each of these has a message. Standard input comes from the file `bad`.
 RUNS = [
+    (0, "fit --weights weights backwards"),
+    (0, "fit --weights weights --out table backwards"),
     (1, "fit --weights bad --out table sample"),
     (1, "fit --weights weights --out table bad"),
     (1, "fit --weights weights --out table missing"),
