@@ -1,6 +1,9 @@
 # Notes
 
 ## Open questions
+- Should `fit … > table.csv 2>&1` add a flat table's warning to that file? `apply` would then refuse
+  the table, against rules 9 and 15. For now the warning is left out if the file holds just the table.
+  A pipe still gets it, and so does a log that already had something in it.
 - What should `fit --floor P` do if the whole sample's share of positives is below P or above 1 − P,
   as when its labels are all the same? Even a single block then breaks rule 14, and moving its
   probability would break rules 6 and 12. For now the fit is refused, with exit code 1.

@@ -67,7 +67,8 @@ causes are:
   labels.
 
 **A nearly flat table gets no warning,** and like a flat one it can pass `--max-error`. So compare
-`brier` with `baseline_brier` in `check`'s report.
+`brier` with `baseline_brier` in `check`'s report. The warning is also left out if it would go into
+a file that holds just the printed table, as by `> table.csv 2>&1`, since it would spoil that table.
 
 ## Keeping a table away from 0 and 1
 A table's lowest block often holds only negatives, and its highest only positives. It then calls
@@ -198,8 +199,9 @@ code. Reading the options, reading every line of the right file, and the exit co
 - `fit` saves at most once, to `--out`, and nothing else in the Stet code saves a file. Without
   `--out`, it prints just the text that was made from the fitted table. That this text is right, and
   that `--out` gets the same, is only tested.
-- A fit that succeeds has a warning just when its table gives every margin the same probability.
-  The warning's words, and that it's printed, are only tested.
+- A fit that succeeds has a warning just when its table gives every margin the same probability,
+  unless it has found that the warning would spoil the printed table. Finding that, the warning's
+  words, and that it's printed, are only tested.
 - `apply` prints no answer until it has read all its input. If it succeeds, it has printed just one
   line for each margin that it parsed, in order, with that margin's probability.
 - Unless it fails, `check` prints the whole text that was made from its report and nothing else, even

@@ -254,6 +254,15 @@ fn load_scorer(weights: cli.File) -> Scorer {
   }
 }
 
+// Whether standard error goes into a file that holds just the printed table, as after `> t 2>&1`.
+fn would_spoil_printed_table(text: Str) -> Bool {
+  stat = io.stat(standard_output) catch _ { return false }
+  stat is some(file)
+    and file.kind is :file
+    and file.size == text.size
+    and would_get_messages(standard_output)
+}
+
 fn fit(options: Fit) -> Outcome {
   // C is only asked to load weights that it can open by their name, or that aren't there.
   claim before OldScorer.load(_) { is_same_for_c(options.weights) }
@@ -284,10 +293,11 @@ fn fit(options: Fit) -> Outcome {
     any table_file.format returned formatted { io.printed() == formatted.bytes }
   }
 
-  // A flat table gets a warning and no other does, but neither is a failure.
+  // A flat table gets a warning, unless that would spoil it. No other does, and neither fails.
   claim if succeeds {
     result.exit_code == 0 and any pooling.fit returned fitted {
-      (result.message is not none) == (fitted.flat_probability() is not none)
+      would_spoil = options.out is none and would_spoil_printed_table returned true
+      (result.message is not none) == (fitted.flat_probability() is not none and not would_spoil)
     }
   }
 
@@ -306,6 +316,7 @@ fn fit(options: Fit) -> Outcome {
   io.save_or_print(options.out?.path(), add => add(text))
 
   probability = table.flat_probability() else return Outcome {}
+  if options.out is none and would_spoil_printed_table(text) { return Outcome {} }
   message = "warning: the table is flat, and gives every margin the probability {probability}"
   Outcome { message }
 }

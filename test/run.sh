@@ -133,6 +133,21 @@ expect_silent 3 table.csv \
   'check --weights weights.txt --table table.csv --max-error 0 drifted.csv 2>> table.csv'
 expect_text out 'calibration_error,1.000000'
 
+# A flat table's warning comes after it in a pipe or a log, but stays out of the table's own file.
+flat='"$PROGRAM" fit --weights weights.txt drifted.csv'
+printf '%s\n' margin,probability 18.5,0 > flat.csv
+expect_exit 0 sh -c "$flat"
+diff flat.csv out
+expect_text err 'the table is flat'
+cat flat.csv err > both
+sh -c "$flat 2>&1" | diff both -
+expect_exit 0 sh -c "echo started; $flat 2>&1"
+sed 1d out | diff both -
+for redirect in '2>&1' '2> out'; do
+  expect_exit 0 sh -c "$flat $redirect"
+  diff flat.csv out
+done
+
 # A separate list of margins may be empty.
 : > no_margins
 cat table.csv | expect_exit 0 "$PROGRAM" apply --table /dev/stdin no_margins
