@@ -1,0 +1,39 @@
+#!/bin/sh
+# Gives fit and check their weights in every way that a user can read them, and in ways that they
+# can't. It runs in an empty folder.
+set -eu
+
+printf '%s\n' 'bias 0.5' 2 -1 > weights.txt
+printf '%s\n' 1,2,1.5 0,0,1.5 0,0.25,0 1,1,2.5 > sample.csv
+"$PROGRAM" fit --weights weights.txt sample.csv > table.csv
+"$PROGRAM" check --weights weights.txt --table table.csv sample.csv > report
+
+# Expects the weights $1 to give what weights.txt does.
+expect_works() {
+  "$PROGRAM" fit --weights "$1" sample.csv | diff table.csv -
+  "$PROGRAM" check --weights "$1" --table table.csv sample.csv | diff report -
+}
+
+# Expects a copy of the weights, under the name $1, to work.
+expect_copy_works() {
+  cp weights.txt "$1"
+  expect_works "$1"
+}
+
+expect_works /dev/stdin < weights.txt
+ln -s /dev/stdin stdin_link
+expect_works stdin_link < weights.txt
+expect_works /dev/fd/7 7< weights.txt
+expect_copy_works "$(printf 'private_use_\364\217\272\200')"  # U+10FE80
+
+if [ -w /dev/shm ]; then
+  in_memory=$(mktemp /dev/shm/weights.XXXXXX)
+  trap 'rm "$in_memory"' EXIT
+  expect_copy_works "$in_memory"
+fi
+
+# Root can read another user's private file.
+cp weights.txt private
+chmod 600 private
+chown 1234:1234 private 2> /dev/null || true
+expect_works private
