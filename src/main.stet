@@ -21,7 +21,8 @@ claim never uses files except [files.read, io.save_or_print]
 claim never uses io.save_or_print except [fit]
 claim never uses Stdout except [fit, apply, check, cli.read, cli.report]
 
-// Apart from the weights, every input is opened in a way that `spares_every_input` sees.
+// Every input is opened here, in a way that `spares_every_input` sees. C is granted no file, since
+// it has other rights than the user, and a name can mean another file in its process.
 claim never uses io.stdin except [io.reader_or_stdin]
 claim never uses Stdin except [io.reader_or_stdin, io.Reader.each_line, io.Reader.fill]
 
@@ -34,7 +35,6 @@ claim never uses files.read except [
   io.real_path,
   io.stat,
   io.save_or_print,
-  OldScorer,
 ]
 
 // No input is opened twice, under any of its names, since the first reader may have used it up.
