@@ -32,6 +32,7 @@
     1 − P.
 15. Without `--floor`, or with a floor of 0, `fit` writes the same table as it did before it had that
     option, byte for byte.
+16. The C scorer is given the contents of the weights, and none of the user's files.
 
 ## Other rules
 - One bad line refuses the whole run, with its file and line number. Nothing is printed or saved.
@@ -52,8 +53,8 @@
 - A table that was written by hand is accepted, if its margins strictly rise and it keeps rule 1.
 - An endpoint's missing line feed is reported before anything else that's wrong with that line. A
   table that's cut within its header is refused for having no header, or no endpoints.
-- The weights can't be in /dev, /proc or /sys, since the C code opens them by name in its sandbox. A
-  socket, or a file that's still open but has been removed, is refused just as a pipe is.
+- Weights from a socket or a device are refused just as a pipe is. A file that's still open but has
+  been removed, as some shells pass a here-document, is an ordinary one.
 - A run is refused if the shell sends its output to one of its inputs. With `>`, the shell has
   already emptied that file by then.
 - A pipe or a disk that's both standard error and one of the run's files gets no message, just as a

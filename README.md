@@ -29,8 +29,8 @@ pipe or file can't give both the table and the margins, or the table and the sam
 terminal can.
 
 The exit code is 1 if a file is bad or can't be read or written, or if no table can keep to
-`--floor`. It's 2 for a wrong command line, or for weights in a place that the sandbox refuses, such
-as /dev/shm, and 3 for `check`'s alarm.
+`--floor`. It's 2 for a wrong command line or a failure to start, and 3 for `check`'s alarm. Root
+can't start the program from another user's private folder, so keep out/ where everyone may enter.
 
 If standard error goes into one of the run's inputs or the table at `--out`, as by `2>> table.csv`,
 the message is left out. The output and the exit code stay the same. A terminal, a socket or a device
@@ -45,17 +45,19 @@ so their messages go wherever you send standard error.
 | Margins | One number on each line. |
 
 Each of them may begin with one UTF-8 byte-order mark, as some Windows editors write. The weights
-must be an ordinary file, and the name that you give for it has to be UTF-8. The other inputs may
-be pipes.
+may be any ordinary file that you can read, but not a pipe. The other inputs may be pipes.
 
 A table's last endpoint has to end in a line feed (LF or CR LF), even if you wrote it by hand.
 Otherwise the table is refused, since it may have been cut short. **A cut that falls just after
 a line feed isn't noticed,** because what's left can't be told from a shorter table. Nor is one in
 the spaces that begin a line, since blank lines are skipped. The other files need no final line break.
 
-The scorer is in legacy/. It runs in a sandbox, where the weights are the only file of yours that
-it can read. A sample of 3 million rows of 20 features takes about 10 seconds and 60 MB to fit,
-and about as long and 90 MB to check.
+The scorer is in legacy/. It runs in a sandbox, and is handed the contents of the weights and each
+row's features. It can open none of your files, unless you keep them among the system's, such as in
+/usr, or in out/calibrate.foreign. out/calibrate.needs lists the system's files that it can read.
+
+A sample of 3 million rows of 20 features takes about 10 seconds and 60 MB to fit, and about as long
+and 90 MB to check. Loading the weights takes about twice their file's size in memory.
 
 ## A flat table
 A table with just one probability tells no margins apart. `fit` still writes it and exits with 0,
@@ -183,9 +185,9 @@ report exits with 0, however poor the table is.
 
 **The commands.** These proofs start at the parsed options and lines, and stop short of the exit
 code. Reading the options, reading every line of the right file, and the exit codes are only tested.
-- Weights that the system says are a pipe, a socket or a device are refused before C is asked to
-  load anything. So is an existing file whose name isn't UTF-8. It isn't proved that C then finds
-  the same file under that name, and with /dev/stdin it doesn't.
+- Weights that the system says are a pipe, a socket or a device are never read. C is only asked to
+  load just what was read from the weights, and is granted no file. That any ordinary file is
+  accepted, and what the kernel then opens to the sandbox, are only tested.
 - A row whose length isn't the count that the C scorer gave for its weights never reaches C.
 - Each row that's parsed from the sample reaches the fit or the check, with its label and the margin
   that C gave for its features. No table or report is saved or printed until all of them have.

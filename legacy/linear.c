@@ -1,4 +1,4 @@
-#define _POSIX_C_SOURCE 200809L /* For getline. */
+#define _POSIX_C_SOURCE 200809L /* For getline and fmemopen. */
 
 #include "linear.h"
 
@@ -75,8 +75,10 @@ static linear_status read_model(FILE *file, linear_model *model, size_t *line_nu
   return model->count > 0 ? LINEAR_OK : LINEAR_NO_WEIGHTS;
 }
 
-linear_status linear_load(const char *path, linear_model **model, size_t *line_number) {
-  FILE *file = fopen(path, "r");
+linear_status linear_load(const void *contents, size_t size, linear_model **model, size_t *line_number) {
+  if (size == 0) return LINEAR_NO_WEIGHTS; /* Some systems' fmemopen refuses this. */
+
+  FILE *file = fmemopen((void *)contents, size, "r");
   if (!file) return LINEAR_SYSTEM_ERROR;
 
   linear_model *loaded = calloc(1, sizeof *loaded);

@@ -19,9 +19,9 @@ typedef enum {
   LINEAR_OVERFLOW
 } linear_status;
 
-/* Reads a weights file. On LINEAR_OK, *model is the caller's to pass to linear_free. On
- * LINEAR_BAD_BIAS and LINEAR_BAD_WEIGHT, *line_number is the line at fault. */
-linear_status linear_load(const char *path, linear_model **model, size_t *line_number);
+/* Loads the contents of a weights file. On LINEAR_OK, *model is the caller's to pass to linear_free.
+ * On LINEAR_BAD_BIAS and LINEAR_BAD_WEIGHT, *line_number is the line at fault. */
+linear_status linear_load(const void *contents, size_t size, linear_model **model, size_t *line_number);
 
 size_t linear_feature_count(const linear_model *model);
 

@@ -1,6 +1,5 @@
 // The command line. This is the only Stet module that reads or writes files.
 import cli
-import grants
 import io
 import system
 import ./calibration { Margin, Table }
@@ -27,17 +26,22 @@ claim never uses io.stdin except [io.reader_or_stdin]
 claim never uses Stdin except [io.reader_or_stdin, io.Reader.each_line, io.Reader.fill]
 
 claim never uses files.read except [
+  io.read,
   io.reader,
   io.reader_or_stdin,
   io.Reader.each_line,
   io.Reader.fill,
   io.is_same_file,
-  io.real_path,
   io.stat,
   io.save_or_print,
 ]
 
+// C is only given weights, by the function that says which.
+claim never uses OldScorer.load except [load_scorer]
+
 // No input is opened twice, under any of its names, since the first reader may have used it up.
+// The weights are let off, since they're an ordinary file.
+claim before io.read(input, _) { is_ordinary_or_missing(input) }
 claim before io.reader(input) { is_new_input(input) }
 claim before io.reader_or_stdin(input) { is_new_input(input else standard_input) }
 
@@ -165,7 +169,8 @@ fn refuse_to_overwrite(input: cli.File?, out: cli.File?) {
 
 // Whether the system has said that writing to `out` changes no input that has been opened.
 spec fn spares_every_input(out: Path) -> Bool {
-  (every io.reader(input) returned _ { spares(input, out) })
+  (every io.read(input, _) returned _ { spares(input, out) })
+    and (every io.reader(input) returned _ { spares(input, out) })
     and every io.reader_or_stdin(input) returned _ { spares(input else standard_input, out) }
 }
 
@@ -217,41 +222,47 @@ spec fn is_new_input(next: Path) -> Bool {
   is_unopened or is_device
 }
 
-// A file that's open, as /dev/stdin may be, can outlast its name.
-fn is_removed(path: Path) -> Bool {
-  _ = io.real_path(path) catch io.Error { reason: :missing, .. } { return true }
-  false
-}
-
-// C opens the weights by name in another process, and would misreport these. It's left to report a
-// missing file or a folder.
-fn refuse_unreachable_weights(weights: cli.File) {
+// It's left to `read_weights` to report a missing file or a folder.
+fn refuse_special_weights(weights: cli.File) {
   stat = io.stat(weights.path()) else return
-  if stat.kind is not :file | :folder or is_removed(weights.path()) {
+  if stat.kind is not :file | :folder {
     fail Failure { message: "{weights.text()}: the weights must be an ordinary file" }
   }
-
-  if weights.setting().exact_bytes().utf8() is none {
-    fail Failure { message: "{weights.text()}: the name of the weights has to be UTF-8" }
-  }
 }
 
-// Whether C, in its own process, will find what this one does under the file's name: nothing, or
-// else something that's stored in a folder, and was given by a UTF-8 name.
-spec fn is_same_for_c(file: cli.File) -> Bool {
-  is_missing = any io.stat(path) returned none { identical(path, file.path()) }
+// Whether the system has said that `file` is no pipe, socket or device, which a read could use up.
+spec fn is_ordinary_or_missing(file: Path) -> Bool {
+  is_missing = any io.stat(path) returned none { identical(path, file) }
   is_stored = any io.stat(path) returned some(stat) {
-    identical(path, file.path()) and stat.kind is :file | :folder
+    identical(path, file) and stat.kind is :file | :folder
   }
 
-  is_in_folder = any io.real_path(path) returned _ { identical(path, file.path()) }
-  is_missing or (is_stored and is_in_folder and file.setting().exact_bytes().utf8() is not none)
+  is_missing or is_stored
+}
+
+// Faults in the weights are worded as C words them, whether it or Stet finds them.
+fn read_weights(weights: cli.File) -> List<u8> {
+  io.read(weights.path()) catch e {
+    reason = match e.reason {
+      :missing => "No such file or directory"
+      :denied => "Permission denied"
+      :is_folder => "Is a directory"
+      :not_folder => "Not a directory"
+      else => fail e
+    }
+
+    fail Failure { message: "{weights.text()}: {reason}" }
+  }
 }
 
 fn load_scorer(weights: cli.File) -> Scorer {
-  Scorer.load(grants.readable(weights.path())) catch e {
-    fail Failure { message: "{weights.text()}: {e.message}" }
+  // C gets just what was read from the weights.
+  claim before OldScorer.load(given) {
+    any io.read(path, _) returned contents { identical(path, weights.path()) and contents == given }
   }
+
+  contents = read_weights(weights)
+  Scorer.load(contents) catch e { fail Failure { message: "{weights.text()}: {e.message}" } }
 }
 
 // Whether standard error goes into a file that holds just the printed table, as after `> t 2>&1`.
@@ -264,8 +275,7 @@ fn would_spoil_printed_table(text: Str) -> Bool {
 }
 
 fn fit(options: Fit) -> Outcome {
-  // C is only asked to load weights that it can open by their name, or that aren't there.
-  claim before OldScorer.load(_) { is_same_for_c(options.weights) }
+  claim before load_scorer(weights) { identical(weights, options.weights) }
 
   // The table is saved or printed once, and never into an input.
   claim io.save_or_print.calls.size <= 1
@@ -301,7 +311,7 @@ fn fit(options: Fit) -> Outcome {
     }
   }
 
-  refuse_unreachable_weights(options.weights)
+  refuse_special_weights(options.weights)
   refuse_to_overwrite(options.weights, options.out)
   refuse_to_overwrite(options.sample, options.out)
 
@@ -441,7 +451,7 @@ fn print_answers(table: Table, margins: [Margin]) {
 }
 
 fn check(options: Check) -> Outcome {
-  claim before OldScorer.load(_) { is_same_for_c(options.weights) }
+  claim before load_scorer(weights) { identical(weights, options.weights) }
 
   // The report is never printed into an input.
   claim never uses Stdout except [io.with_stdout]
@@ -474,7 +484,7 @@ fn check(options: Check) -> Outcome {
     }
   }
 
-  refuse_unreachable_weights(options.weights)
+  refuse_special_weights(options.weights)
   refuse_to_overwrite(options.weights, out: none)
   refuse_to_overwrite(options.table, out: none)
   refuse_to_overwrite(options.sample, out: none)

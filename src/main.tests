@@ -1,9 +1,10 @@
 // These tests run the real main on a simulated machine.
+import file_details
 import server/scenarios { CommandResult, check_all_or_nothing, read_file, run_command, write_file }
 
 const table_text = "margin,probability\n-1,0\n0,0.5\n1,0.5\n3,1\n"
 
-// The C code can't see the simulated disk, so its weights come from testdata/.
+const weights_files = embed "../testdata/weights/"
 const fit_command = "fit --weights testdata/weights/two.txt"
 
 // The margins are 3, -1, 1 and 0.
@@ -14,7 +15,10 @@ fn with_tool(scene: fn()) {
     main,
     autostart: false,
     files: [("table.csv", table_text), ("sample.csv", sample_text)],
-    scene,
+    () => {
+      for (name, contents) in weights_files { write_file("testdata/weights/{name}", contents) }
+      scene()
+    },
   )
 }
 
@@ -91,6 +95,25 @@ test "fit refuses an empty sample, or bad weights" with scenarios {
     expect fit_sample("\n") == refusal("sample.csv: the sample has no examples")
     expect run_command("fit --weights testdata/weights/nan.txt sample.csv")
       == refusal("testdata/weights/nan.txt: line 3: expected one finite weight")
+  })
+}
+
+test "weights that are missing, unreadable or empty are refused" with scenarios {
+  with_tool(() => {
+    command = "{each("fit", "check --table table.csv")} --weights w sample.csv"
+    expect run_command(command) == refusal("w: No such file or directory")
+    write_file("w", "")
+    expect run_command(command) == refusal("w: there are no weights")
+
+    scenarios.main_host().edit_disk(disk => {
+      with Fs, Disk, FileInfo, FileControl = edit disk { file_details.chmod("w", 0) }
+    })
+
+    expect run_command(command) == refusal("w: Permission denied")
+
+    // Here even its name can't be looked up, as in a private folder.
+    scenarios.main_host().edit_disk(disk => { disk.denied = ["w"] })
+    expect run_command(command) == refusal("w: access is denied")
   })
 }
 

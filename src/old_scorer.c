@@ -7,12 +7,10 @@
 #include "linear.h"
 #include "stet.h"
 
-static StetOutcome old_scorer_Model_load(Text weights, StetOutcome ok(Model *result)) {
-  if (strlen(weights.data) != weights.size) return stet_fail("a path can't have a zero byte");
-
+static StetOutcome old_scorer_Model_load(Bytes weights, StetOutcome ok(Model *result)) {
   linear_model *model;
   size_t line;
-  switch (linear_load(weights.data, &model, &line)) {
+  switch (linear_load(weights.data, weights.size, &model, &line)) {
     case LINEAR_OK: return ok((Model *)model);
     case LINEAR_BAD_BIAS: return stet_fail("line %zu: expected the word bias and a finite number", line);
     case LINEAR_BAD_WEIGHT: return stet_fail("line %zu: expected one finite weight", line);

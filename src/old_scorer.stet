@@ -1,6 +1,5 @@
 // The old C scorer in legacy/. old_scorer.c answers the port.
 import glue
-import grants
 
 // The loaded weights, which C keeps until the handle is dropped.
 pub foreign type Model
@@ -9,7 +8,8 @@ pub foreign type Model
 pub data Overflow {}
 
 pub port OldScorer {
-  Model.load(weights: grants.Readable) reads weights -> Model fails glue.LibraryError
+  // C gets the file's contents and not its path, so its sandbox needs none of the user's files.
+  Model.load(weights: [u8]) -> Model fails glue.LibraryError
   Model.feature_count(self) readonly -> Size
 
   // C reads `feature_count` values, however many there are.

@@ -1,12 +1,11 @@
 // The only way in to the C scorer. It keeps rows of the wrong length out.
-import grants
 import ./calibration { Margin }
 import ./old_scorer { Model, OldScorer }
 import ./rows { Problem }
 
 pub type Scorer { model: Model, pub readonly feature_count: Size }
 
-pub fn Scorer.load(weights: grants.Readable) -> Scorer {
+pub fn Scorer.load(weights: [u8]) -> Scorer {
   claim if succeeds {
     last OldScorer.feature_count(_) returned count and count == result.feature_count
   }

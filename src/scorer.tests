@@ -3,9 +3,16 @@ import random
 import sim
 import tasks
 
-fn two_features() -> Scorer { Scorer.load(grants.readable("testdata/weights/two.txt")) }
-fn all_ones() -> Scorer { Scorer.load(grants.readable("testdata/weights/ones.txt")) }
-fn inexact() -> Scorer { Scorer.load(grants.readable("testdata/weights/inexact.txt")) }
+const weights_files = embed "../testdata/weights/"
+
+fn weights_in(name: Str) -> List<u8> {
+  (_, contents) = weights_files.first_where(file => file.0 == name) else panic("it's in testdata/")
+  contents
+}
+
+fn two_features() -> Scorer { Scorer.load(weights_in("two.txt")) }
+fn all_ones() -> Scorer { Scorer.load(weights_in("ones.txt")) }
+fn inexact() -> Scorer { Scorer.load(weights_in("inexact.txt")) }
 
 test "one load scores many rows" (samples: List<(i16, i16)>) {
   scorer = two_features()
@@ -25,7 +32,7 @@ test "the terms are added to the bias in order, and each sum is rounded" {
 
 test "each product is rounded before it's added" {
   expect 0.1.mul_add(10.0, -1.0) != 0.0
-  expect Scorer.load(grants.readable("testdata/weights/tenth.txt")).margin([10.0]) == 0.0
+  expect Scorer.load(weights_in("tenth.txt")).margin([10.0]) == 0.0
 }
 
 test "the smallest numbers aren't flushed to zero" {
@@ -33,11 +40,10 @@ test "the smallest numbers aren't flushed to zero" {
   expect all_ones().margin([-1.0, tiny, tiny]) == F64.from_bits(2)
 }
 
-const inexact_file: [u8] = embed "../testdata/weights/inexact.txt"
-
 // The margin by NOTES.md's rule, from Stet's own reading of the weights, or none if it overflows.
 fn plain_margin(features: [F64]) -> F64? {
-  numbers = inexact_file.utf8_lossy()
+  numbers = weights_in("inexact.txt")
+    .utf8_lossy()
     .lines()
     .filter(line => not line.starts_with("#"))
     .map(line => {
@@ -103,17 +109,20 @@ test "a margin that isn't finite is stopped as it arrives" {
   }
 }
 
-fn load_error(weights: grants.Readable) -> Text? {
+fn load_error(weights: [u8]) -> Text? {
   _ = Scorer.load(weights) catch e { return e.message }
   none
 }
 
+test "a zero byte doesn't end the weights" {
+  expect Scorer.load("bias 0\n1\n# \u{0}\n2").feature_count == 2
+  expect load_error("bias 0\n1\u{0}\n") == "line 2: expected one finite weight"
+}
+
 test "a bad weights file is refused" {
-  expect load_error(grants.readable("testdata/weights/no_bias.txt"))
+  expect load_error(weights_in("no_bias.txt"))
     == "line 1: expected the word bias and a finite number"
-  expect load_error(grants.readable("testdata/weights/only_bias.txt")) == "there are no weights"
-  expect load_error(grants.readable("testdata/weights/nan.txt"))
-    == "line 3: expected one finite weight"
-  expect load_error(grants.readable("testdata/weights/two_on_a_line.txt"))
-    == "line 2: expected one finite weight"
+  expect load_error(weights_in("only_bias.txt")) == "there are no weights"
+  expect load_error(weights_in("nan.txt")) == "line 3: expected one finite weight"
+  expect load_error(weights_in("two_on_a_line.txt")) == "line 2: expected one finite weight"
 }

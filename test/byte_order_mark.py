@@ -1,6 +1,5 @@
 #!/usr/bin/env python3
-# Puts a byte-order mark at every position in each input of the built program. The C code only
-# reads real files, so these can't be generated on the simulated machine.
+# Puts a byte-order mark at every position in each input of the built program.
 import itertools
 import os
 import subprocess

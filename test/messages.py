@@ -46,16 +46,16 @@ def run(command, stderr, stdin):
 
 
 # Returns how the run ended, what the files then hold, and what's in the one that got standard
-# error. That's opened by a second name, which keeps the old table if a new one is saved.
+# error, which is still the old table if a new one was saved.
 def run_into(command, target, mode):
     for name, text in {**FILES, "log": b""}.items():
         Path(name).write_bytes(text)
-    Path("second_name").unlink(missing_ok=True)
     os.link(target, "second_name")
-    with open("second_name", mode) as stderr, open("bad") as stdin:
+    with open("second_name", mode) as stderr, open(target, "rb") as written, open("bad") as stdin:
+        # A development build has a note of its own about saving a file that has two names.
+        os.unlink("second_name")
         outcome = run(command, stderr, stdin)
-    files = {name: Path(name).read_bytes() for name in FILES}
-    return outcome, files, Path("second_name").read_bytes()
+        return outcome, {name: Path(name).read_bytes() for name in FILES}, written.read()
 
 
 os.symlink("loop", "loop")  # The system can't say which file this is.

@@ -176,25 +176,11 @@ cat weights.txt | expect_weights_refused /dev/fd/3 "/dev/fd/3: $not_ordinary" 3<
 expect_weights_refused fifo "fifo: $not_ordinary"
 ln -s fifo fifo_link
 expect_weights_refused fifo_link "fifo_link: $not_ordinary"
-
-# Some shells pass a here-document as a file that they've already removed.
-cp weights.txt removed
-{ rm removed; expect_weights_refused /dev/stdin "/dev/stdin: $not_ordinary"; } < removed
-
-not_utf8="the name of the weights has to be UTF-8"
-latin1=$(printf 'caf\351')
-cp weights.txt "$latin1"
-expect_weights_refused "$latin1" "$not_utf8"
-mkdir "$latin1.d"
-cp weights.txt "$latin1.d/café"
-expect_weights_refused "$latin1.d/café" "$not_utf8"
-expect_weights_refused "$latin1.missing" 'No such file or directory'
+expect_weights_refused /dev/null "/dev/null: $not_ordinary"
+expect_weights_refused "$(printf 'caf\351')" 'No such file or directory'
 expect_weights_refused . '.: Is a directory'
-
-# Only the name that's given has to be UTF-8, and not where it leads.
-ln -s "$latin1" café
-"$PROGRAM" fit --weights café sample.csv | diff table.csv -
-(cd "$latin1.d" && "$PROGRAM" fit --weights café ../sample.csv) | diff table.csv -
+expect_weights_refused weights.txt/x 'weights.txt/x: Not a directory'
+expect_weights_refused no_margins 'no_margins: there are no weights'
 
 expect_exit 1 "$PROGRAM" fit --weights missing sample.csv
 expect_text err 'missing: No such file or directory'

@@ -18,8 +18,8 @@ for command in 'fit --weights weights.txt --out table.csv sample.csv' \
 
   # The trace has to show the sandbox being made, or it would say nothing.
   grep -q old_scorer trace || { echo "$command: no sandbox was seen"; exit 1; }
-  if grep -F "<$(pwd -P)" trace | grep -v /weights.txt; then
-    echo "$command: the scorer can read more than the weights"
+  if grep -F "<$(pwd -P)" trace; then
+    echo "$command: the scorer can read one of the user's files"
     exit 1
   fi
 done

@@ -1,6 +1,5 @@
 #!/bin/sh
-# Gives fit and check their weights in every way that a user can read them, and in ways that they
-# can't. It runs in an empty folder.
+# Gives fit and check their weights in each way that a user can name an ordinary file.
 set -eu
 
 printf '%s\n' 'bias 0.5' 2 -1 > weights.txt
@@ -25,6 +24,18 @@ ln -s /dev/stdin stdin_link
 expect_works stdin_link < weights.txt
 expect_works /dev/fd/7 7< weights.txt
 expect_copy_works "$(printf 'private_use_\364\217\272\200')"  # U+10FE80
+
+# Some shells pass a here-document as a file that they've already removed.
+cp weights.txt removed
+{ rm removed; expect_works /dev/stdin; } < removed
+
+latin1=$(printf 'caf\351')
+expect_copy_works "$latin1"
+ln -s "$latin1" café
+expect_works café
+mkdir "$latin1.d"
+expect_copy_works "$latin1.d/café"
+(cd "$latin1.d" && "$PROGRAM" fit --weights café ../sample.csv) | diff table.csv -
 
 if [ -w /dev/shm ]; then
   in_memory=$(mktemp /dev/shm/weights.XXXXXX)
