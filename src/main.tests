@@ -301,6 +301,17 @@ test "apply prints a probability for each margin, from a file or standard input"
   })
 }
 
+test "margins that hold only a byte-order mark are empty" with scenarios {
+  with_tool(() => {
+    expect run_command("apply --table table.csv", input: "\u{feff}") == CommandResult {}
+    write_file("margins", "\u{feff}")
+    expect run_command("apply --table table.csv margins") == CommandResult {}
+    write_file("margins", "\u{feff}\n")
+    expect run_command("apply --table table.csv margins")
+      == refusal("margins: line 1: expected one margin")
+  })
+}
+
 test "apply prints nothing if a margin is bad" with scenarios {
   with_tool(() => {
     expect run_command("apply --table table.csv", input: "1\nnan\n")
