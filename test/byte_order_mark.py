@@ -41,8 +41,9 @@ for name, text in FILES.items():
         plain = (first + text).replace(b"\n", ending)
         expect_same(name, MARK + plain, plain)
 
-    # A mark alone reads as one blank line, which only the margins don't skip.
-    expect_same(name, MARK, b"\n")
+    # That holds however little follows it.
+    for plain in [b"\n", b"\r", b"\r\n", b" ", *(text[:size] for size in range(len(text)))]:
+        expect_same(name, MARK + plain, plain)
 
     # Anywhere else it's refused, unless it's inside a comment. So is a second mark, or part of one.
     for at in range(1, len(text) + 1):
