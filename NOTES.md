@@ -22,7 +22,7 @@
 8. Neither `apply` nor `check` answers from a table that ends partway through an endpoint's line.
 9. Every table that `fit` writes, or has ever written, is accepted whole and gives the same answers
    as before.
-10. A byte-order mark at the start of the weights changes no answer.
+10. A byte-order mark at the start of an input changes no answer.
 11. `check` counts every example in exactly one bin, and examples with the same probability are always
     in the same bin.
 12. A table that's checked against the weights and sample that it was fitted from shows a
@@ -37,7 +37,7 @@
 ## Other rules
 - One bad line refuses the whole run, with its file and line number. Nothing is printed or saved.
 - Blank lines are skipped, except among margins, where line N of the output answers line N. A
-  file that holds only a byte-order mark counts as one blank line.
+  file that holds only a byte-order mark is empty, but a mark and then a line feed is a blank line.
 - A margin starts as the bias, and each weight times its feature is added in the file's order. Each
   product and each sum is rounded to a 64-bit float.
 - A row is refused if its sum overflows at any point, even if later terms would have canceled that.

@@ -113,6 +113,10 @@ fn bad_line(name: Str, line_number: Int, problem: Problem) -> Failure {
 
 // Passes each line to `handle`, and adds the file's name and the line's number to its problems.
 fn each_line(take input: io.Reader, name: Str, handle: fn([u8]) fails Problem) {
+  // The reader would take a lone byte-order mark, with no line feed, for a blank line.
+  first_size = buffer_line(edit input)
+  if input.buffered()[..first_size] == byte_order_mark.bytes { return }
+
   var line_number = 0
   input.each_line(line => {
     line_number += 1

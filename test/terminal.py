@@ -22,6 +22,9 @@ def run_at_terminal(command, second_input):
 answers = run_at_terminal("apply --table /dev/stdin", b"0\n9\n")
 assert answers == b"0.5\n1\n", answers
 
+# One Ctrl-D ends the margins, even if there are none.
+assert run_at_terminal("apply --table /dev/stdin", b"") == b""
+
 Path("weights").write_text("bias 0\n1\n")
 report = run_at_terminal("check --weights weights --table /dev/stdin /dev/stdin", b"1,0\n")
 assert report.endswith(b"\n0.500000,0.500000,1,1,0.500000,1.000000\n"), report
