@@ -4,9 +4,6 @@
 - Should `fit … > table.csv 2>&1` add a flat table's warning to that file? `apply` would then refuse
   the table, against rules 9 and 15. For now the warning is left out if the file holds just the table.
   A pipe still gets it, and so does a log that already had something in it.
-- What should `fit --floor P` do if the whole sample's share of positives is below P or above 1 − P,
-  as when its labels are all the same? Even a single block then breaks rule 14, and moving its
-  probability would break rules 6 and 12. For now the fit is refused, with exit code 1.
 
 ## What must always hold
 1. In a table, a higher margin never has a lower probability, and every probability is from 0 to 1.
@@ -33,6 +30,8 @@
 15. Without `--floor`, or with a floor of 0, `fit` writes the same table as it did before it had that
     option, byte for byte.
 16. The C scorer is given the contents of the weights, and none of the user's files.
+17. If the whole sample's share of positives is below P or above 1 − P, `fit --floor P` is refused,
+    with exit code 1.
 
 ## Other rules
 - One bad line refuses the whole run, with its file and line number. Nothing is printed or saved.

@@ -26,7 +26,8 @@ together, since the C scorer is beside the program.
 
 Without `--out`, `fit` prints the table. `apply` reads its margins from a file if you name one. One
 pipe or file can't give both the table and the margins, or the table and the sample, though a
-terminal can.
+terminal can. /dev/stdin reads a redirected file from its top, even if another command has already
+read part of it. A repeated option takes its last value.
 
 The exit code is 1 if a file is bad or can't be read or written, or if no table can keep to
 `--floor`. It's 2 for a wrong command line or a failure to start, and 3 for `check`'s alarm. Root
@@ -50,7 +51,8 @@ may be any ordinary file that you can read, but not a pipe. The other inputs may
 A table's last endpoint has to end in a line feed (LF or CR LF), even if you wrote it by hand.
 Otherwise the table is refused, since it may have been cut short. **A cut that falls just after
 a line feed isn't noticed,** because what's left can't be told from a shorter table. Nor is one in
-the spaces that begin a line, since blank lines are skipped. The other files need no final line break.
+the spaces that begin a line, since blank lines are skipped. The other files need no final line break,
+so **weights or a sample that were cut short may go unnoticed.**
 
 The scorer is in legacy/. It runs in a sandbox, and is handed the contents of the weights and each
 row's features. It can open none of your files, unless you keep them among the system's, such as in
@@ -132,7 +134,8 @@ there is `0.000000`, however poor it is. So check it on examples that `fit` hasn
 Each line after the header is a bin, with its lowest and highest probability, its counts, its mean
 probability (`predicted`) and its share of positives (`observed`). In a good table those two are
 close. Above, the examples that got 0.5 were positive 75% of the time, but there were only four.
-Small bins differ by chance, so more bins tend to give a larger error.
+Small bins differ by chance, so more bins tend to give a larger error. Errors within a bin cancel, so
+a few large bins can hide a poor table.
 
 The bins aim at equal counts. `--bins N` is from 1 to 1000, and 10 if it's left out. Among n
 examples, one that has r others with a strictly lower probability goes into bin r × N / n, rounded
