@@ -58,6 +58,7 @@
   already emptied that file by then.
 - A pipe or a disk that's both standard error and one of the run's files gets no message, just as a
   file doesn't. A name that can't be looked up, as in a private folder, is taken to be another file.
+  So is a link that leads out of a folder that was given as `--out`, which Stet refuses to follow.
 - `apply` with no margins prints nothing and succeeds.
 - `check` reads the weights, then the table and then the sample, and reports the first fault.
 - Probabilities share a bin for certain only if they're exactly equal, so two bins can print the

@@ -36,7 +36,8 @@ can't start the program from another user's private folder, so keep out/ where e
 If standard error goes into one of the run's inputs or the table at `--out`, as by `2>> table.csv`,
 the message is left out. The output and the exit code stay the same. A terminal, a socket or a device
 like /dev/null still gets it. **A wrong command line, a crash and a failure to start are exempt,**
-so their messages go wherever you send standard error.
+so their messages go wherever you send standard error. An input isn't protected either if the
+program isn't allowed to look up its name.
 
 | File | What it holds |
 |-|-|
