@@ -90,6 +90,15 @@ test "fit refuses a bad row, and says which" with scenarios {
   })
 }
 
+test "a row that overflows on the way is refused, though one like it doesn't" with scenarios {
+  with_tool(() => {
+    write_file("w.txt", "bias 0\n1\n1\n1\n")
+    write_file("s.csv", "0,1e308,-1e308,1e308\n\n1,1e308,1e308,-1e308\n")
+    expect run_command("fit --weights w.txt s.csv")
+      == refusal("s.csv: line 3: the margin is too large to be finite")
+  })
+}
+
 test "fit refuses an empty sample, or bad weights" with scenarios {
   with_tool(() => {
     expect fit_sample("\n") == refusal("sample.csv: the sample has no examples")
@@ -114,6 +123,17 @@ test "weights that are missing, unreadable or empty are refused" with scenarios 
     // Here even its name can't be looked up, as in a private folder.
     scenarios.main_host().edit_disk(disk => { disk.denied = ["w"] })
     expect run_command(command) == refusal("w: access is denied")
+  })
+}
+
+test "weights may be hexadecimal, and have comments and blank lines" with scenarios {
+  with_tool(() => {
+    write_file("w.txt", "bias 0x1p-1\n\n# three, in hexadecimal\n0x1.8p1\n-1\n")
+    write_file("s.csv", "\u{feff}0, 0, 2.5\n1,0.5,2\n\n0,1,3.5\n0,1,2.5\n1,1,0.5\n")
+
+    // The last --floor is the one that counts.
+    expect run_command("fit --weights w.txt --floor 0.3 --floor 0 s.csv")
+      == printed_table("-2,0 0,0.3333333333333333 1,0.3333333333333333 3,1")
   })
 }
 
@@ -225,6 +245,11 @@ test "a floor that no table can keep to is refused, and the old table stays" wit
     expect read_file("table.csv") == table_text
     expect fit_with_floor("0.4", "0,1\n1,2\n1,3\n")
       == refusal("sample.csv: with 2 positives in 3, no table can keep to --floor")
+
+    write_file("sample.csv", "0,1\n0,2\n0,3\n1,4\n")
+    expect run_command("{floor_command} 0.3 --out table.csv sample.csv")
+      == refusal("sample.csv: with 1 positive in 4, no table can keep to --floor")
+    expect read_file("table.csv") == table_text
   })
 }
 
@@ -298,6 +323,19 @@ test "apply prints a probability for each margin, from a file or standard input"
     expect run_command("apply --table table.csv margins") == expected
     expect run_command("apply --table table.csv", input: margins) == expected
     expect run_command("apply --table table.csv", input: "") == CommandResult {}
+  })
+}
+
+test "margins may begin with a byte-order mark" with scenarios {
+  with_tool(() => {
+    expect run_command("apply --table table.csv", input: "\u{feff}-0.75\r\n2.5\r\n")
+      == CommandResult { stdout: "0.125\n0.875\n" }
+  })
+}
+
+test "a sample that holds only a byte-order mark is empty" with scenarios {
+  with_tool(() => {
+    expect check_sample("\u{feff}") == refusal("sample.csv: the sample has no examples")
   })
 }
 
@@ -595,6 +633,19 @@ test "check refuses a table just as apply does" with scenarios {
     by_apply = apply_table(each("", "1,0.5\n", "{table_text}4,0.9\n", "{table_text}3,1\n"))
     expect by_apply.exit_code == 1
     expect run_command(command) == by_apply
+  })
+}
+
+test "check reports a fault in the weights first, and then one in the table" with scenarios {
+  with_tool(() => {
+    write_file("w/weights.txt", "bias 0.5\n2\n-1\n")
+    write_file("t.csv", "x\n")
+    write_file("s.csv", "x\n")
+    expect run_command("check --weights w --table t.csv s.csv") == refusal("w: Is a directory")
+
+    write_file("t.csv", "\u{feff}\nmargin,probability\n0,0.5\n\n1,0.25\n")
+    expect run_command("check --weights w/weights.txt --table t.csv s.csv")
+      == refusal("t.csv: line 5: the probability is below the one before it")
   })
 }
 
