@@ -1,4 +1,4 @@
-// The command line. This is the only Stet module that reads or writes files.
+// The command line, and the rules that hold for every command.
 import cli
 import io
 import system
@@ -6,9 +6,15 @@ import ./calibration { Margin, Table }
 import ./checking { BinCount }
 import ./floor_option { FloorOption }
 import ./old_scorer { OldScorer }
+import ./outcome { Failure, Outcome }
 import ./pooling { Example }
 import ./report_text
 import ./rows { Problem }
+import ./run_files {
+  is_new_input, messages_spare, name_of, refuse_shared_input, refuse_to_overwrite, spares,
+  spares_every_input, standard_input, standard_output, would_get_messages,
+  would_spoil_printed_table,
+}
 import ./scorer { Scorer }
 import ./table_file
 
@@ -53,9 +59,6 @@ claim before io.report(_, _) {
   any cli.read<Command>(_, _, _, _, _) returned command { messages_spare_files(command) }
 }
 
-const standard_input: Path = "/dev/stdin"
-const standard_output: Path = "/dev/stdout"
-const standard_error: Path = "/dev/stderr"
 const byte_order_mark = "\u{feff}"
 
 // Turns an old linear scorer's margins into probabilities.
@@ -101,11 +104,6 @@ Check is cli.Cli {
   max_error as "--max-error E",
   sample as "SAMPLE"
 }
-
-type Failure { message: Text }
-
-// How a command ended, and what it has to say on standard error.
-data Outcome { exit_code: u8 = 0, message: Text? = none }
 
 fn bad_line(name: Str, line_number: Int, problem: Problem) -> Failure {
   Failure { message: "{name}: line {line_number}: {problem.message()}" }
@@ -159,37 +157,6 @@ fn score_sample(scorer: Scorer, file: cli.File) -> List<Example> {
   examples
 }
 
-fn name_of(input: cli.File?) -> Str { input?.text() else "standard input" }
-
-// With no `out`, the output is printed, and the shell may have sent that to an input, as by `>>`.
-fn refuse_to_overwrite(input: cli.File?, out: cli.File?) {
-  target = out?.path() else standard_output
-  if not io.is_same_file(input?.path() else standard_input, target) { return }
-
-  // Writing to a terminal or a socket doesn't change what's read from it.
-  if io.stat(target)?.kind is some(:char_device | :socket) { return }
-  fail Failure { message: "{name_of(input)}: the output would overwrite this input" }
-}
-
-// Whether the system has said that writing to `out` changes no input that has been opened.
-spec fn spares_every_input(out: Path) -> Bool {
-  (every io.read(input, _) returned _ { spares(input, out) })
-    and (every io.reader(input) returned _ { spares(input, out) })
-    and every io.reader_or_stdin(input) returned _ { spares(input else standard_input, out) }
-}
-
-spec fn spares(input: Path, out: Path) -> Bool {
-  stores_nothing = any io.stat(path) returned some(stat) {
-    identical(path, out) and stat.kind is :char_device | :socket
-  }
-
-  are_distinct(input, out) or stores_nothing
-}
-
-spec fn are_distinct(a: Path, b: Path) -> Bool {
-  any io.is_same_file(first, second) returned false { identical(first, a) and identical(second, b) }
-}
-
 spec fn messages_spare_files(command: Command) -> Bool {
   match command {
     :fit(options) => messages_spare(options.weights.path())
@@ -201,29 +168,6 @@ spec fn messages_spare_files(command: Command) -> Bool {
       and messages_spare(options.table.path())
       and messages_spare(options.sample.path())
   }
-}
-
-// Whether the system has said that a message doesn't change `file`, or couldn't look one of them
-// up.
-spec fn messages_spare(file: Path) -> Bool {
-  is_unknown = any io.is_same_file(first, second) failed _ {
-    identical(first, file) and identical(second, standard_error)
-  }
-
-  spares(file, standard_error) or is_unknown
-}
-
-// Whether the system has said that `next` is none of the inputs that have been opened, or else that
-// it's a device such as a terminal, which can give more after its input has ended.
-spec fn is_new_input(next: Path) -> Bool {
-  is_unopened = (every io.reader(input) returned _ { are_distinct(input, next) })
-    and every io.reader_or_stdin(input) returned _ { are_distinct(input else standard_input, next) }
-
-  is_device = any io.stat(path) returned some(stat) {
-    identical(path, next) and stat.kind is :char_device
-  }
-
-  is_unopened or is_device
 }
 
 // It's left to `read_weights` to report a missing file or a folder.
@@ -267,15 +211,6 @@ fn load_scorer(weights: cli.File) -> Scorer {
 
   contents = read_weights(weights)
   Scorer.load(contents) catch e { fail Failure { message: "{weights.text()}: {e.message}" } }
-}
-
-// Whether standard error goes into a file that holds just the printed table, as after `> t 2>&1`.
-fn would_spoil_printed_table(text: Str) -> Bool {
-  stat = io.stat(standard_output) catch _ { return false }
-  stat is some(file)
-    and file.kind is :file
-    and file.size == text.size
-    and would_get_messages(standard_output)
 }
 
 fn fit(options: Fit) -> Outcome {
@@ -417,15 +352,6 @@ spec fn answers(table: Table, margins: [Margin]) -> [u8] {
   margins.flat_map(margin => "{table.calibrate(margin)}\n".bytes)
 }
 
-fn refuse_shared_input(table: cli.File, other: cli.File?, role: Str) {
-  source = other?.path() else standard_input
-  if not io.is_same_file(table.path(), source) { return }
-
-  // At a terminal, the other input can be typed after the table has been ended.
-  if io.stat(source)?.kind is some(:char_device) { return }
-  fail Failure { message: "{table.text()}: one input can't be both the table and the {role}" }
-}
-
 // Every margin is read first, so that a bad line can't leave half an answer behind.
 fn apply(options: Apply) {
   claim never uses Stdout except [io.with_stdout]
@@ -519,15 +445,6 @@ fn run(command: Command) -> Outcome {
     }
     :check(options) => check(options)
   }
-}
-
-fn would_get_messages(file: Path) -> Bool {
-  // A name that can't be looked up is a fault that the user has to be told of.
-  is_same = io.is_same_file(file, standard_error) catch _ { false }
-  if not is_same { return false }
-
-  stat = io.stat(standard_error) catch _ { return true }
-  stat?.kind is not some(:char_device | :socket)
 }
 
 // Whether standard error goes into one of the command's inputs, or into the table at --out.
