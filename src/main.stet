@@ -5,18 +5,19 @@ import system
 import ./calibration { Margin, Table }
 import ./checking { BinCount }
 import ./floor_option { FloorOption }
+import ./inputs { read_margins, read_table, score_sample }
 import ./old_scorer { OldScorer }
 import ./outcome { Failure, Outcome }
-import ./pooling { Example }
+import ./pooling
 import ./report_text
-import ./rows { Problem }
 import ./run_files {
-  is_new_input, messages_spare, name_of, refuse_shared_input, refuse_to_overwrite, spares,
+  is_new_input, messages_spare, refuse_shared_input, refuse_to_overwrite, spares,
   spares_every_input, standard_input, standard_output, would_get_messages,
   would_spoil_printed_table,
 }
 import ./scorer { Scorer }
 import ./table_file
+import ./weights { is_ordinary_or_missing, load_scorer, refuse_special_weights }
 
 // Every row that goes to C has had its length checked.
 claim never uses OldScorer.score except [Scorer.margin]
@@ -58,8 +59,6 @@ claim never uses Log except [io.report, cli.report]
 claim before io.report(_, _) {
   any cli.read<Command>(_, _, _, _, _) returned command { messages_spare_files(command) }
 }
-
-const byte_order_mark = "\u{feff}"
 
 // Turns an old linear scorer's margins into probabilities.
 type Command =
@@ -105,58 +104,6 @@ Check is cli.Cli {
   sample as "SAMPLE"
 }
 
-fn bad_line(name: Str, line_number: Int, problem: Problem) -> Failure {
-  Failure { message: "{name}: line {line_number}: {problem.message()}" }
-}
-
-// Passes each line to `handle`, and adds the file's name and the line's number to its problems.
-fn each_line(take input: io.Reader, name: Str, handle: fn([u8]) fails Problem) {
-  // The reader would take a lone byte-order mark, with no line feed, for a blank line.
-  first_size = buffer_line(edit input)
-  if input.buffered()[..first_size] == byte_order_mark.bytes { return }
-
-  var line_number = 0
-  input.each_line(line => {
-    line_number += 1
-    handle(line) catch problem { fail bad_line(name, line_number, problem) }
-  })
-}
-
-spec fn labels_read() -> [Bool] {
-  rows.parse_labeled.calls.flat_map(call => {
-    if call.result is some(some(row)) { [row.is_positive] } else { [] }
-  })
-}
-
-fn score_sample(scorer: Scorer, file: cli.File) -> List<Example> {
-  // Each row that's read becomes one example, with its own label and the margin of its features.
-  // A row that's refused ends the run.
-  claim if succeeds { rows.parse_labeled never failed }
-  claim if succeeds { result.map(example => example.is_positive) == labels_read() }
-  claim if succeeds {
-    result.size == Scorer.margin.calls.size
-      and every at, call in Scorer.margin.calls { call.result == some(result[at].margin) }
-  }
-
-  claim before Scorer.margin(_, features) {
-    last rows.parse_labeled returned some(row)
-      and identical(features, row.features)
-      and Scorer.margin.calls.size == labels_read().size - 1
-  }
-
-  var examples = List<Example>()
-  each_line(io.reader(file.path()), file.text(), line => {
-    row = rows.parse_labeled(line) else return
-    examples.push(Example { margin: scorer.margin(row.features), is_positive: row.is_positive })
-  })
-
-  if examples.is_empty() {
-    fail Failure { message: "{file.text()}: the sample has no examples" }
-  }
-
-  examples
-}
-
 spec fn messages_spare_files(command: Command) -> Bool {
   match command {
     :fit(options) => messages_spare(options.weights.path())
@@ -168,49 +115,6 @@ spec fn messages_spare_files(command: Command) -> Bool {
       and messages_spare(options.table.path())
       and messages_spare(options.sample.path())
   }
-}
-
-// It's left to `read_weights` to report a missing file or a folder.
-fn refuse_special_weights(weights: cli.File) {
-  stat = io.stat(weights.path()) else return
-  if stat.kind is not :file | :folder {
-    fail Failure { message: "{weights.text()}: the weights must be an ordinary file" }
-  }
-}
-
-// Whether the system has said that `file` is no pipe, socket or device, which a read could use up.
-spec fn is_ordinary_or_missing(file: Path) -> Bool {
-  is_missing = any io.stat(path) returned none { identical(path, file) }
-  is_stored = any io.stat(path) returned some(stat) {
-    identical(path, file) and stat.kind is :file | :folder
-  }
-
-  is_missing or is_stored
-}
-
-// Faults in the weights are worded as C words them, whether it or Stet finds them.
-fn read_weights(weights: cli.File) -> List<u8> {
-  io.read(weights.path()) catch e {
-    reason = match e.reason {
-      :missing => "No such file or directory"
-      :denied => "Permission denied"
-      :is_folder => "Is a directory"
-      :not_folder => "Not a directory"
-      else => fail e
-    }
-
-    fail Failure { message: "{weights.text()}: {reason}" }
-  }
-}
-
-fn load_scorer(weights: cli.File) -> Scorer {
-  // C gets just what was read from the weights.
-  claim before OldScorer.load(given) {
-    any io.read(path, _) returned contents { identical(path, weights.path()) and contents == given }
-  }
-
-  contents = read_weights(weights)
-  Scorer.load(contents) catch e { fail Failure { message: "{weights.text()}: {e.message}" } }
 }
 
 fn fit(options: Fit) -> Outcome {
@@ -268,84 +172,6 @@ fn fit(options: Fit) -> Outcome {
   if options.out is none and would_spoil_printed_table(text) { return Outcome {} }
   message = "warning: the table is flat, and gives every margin the probability {probability}"
   Outcome { message }
-}
-
-// Reads until the next line is buffered, and returns its size, with its line feed if it has one.
-fn buffer_line(edit input: io.Reader) -> Size {
-  claim input.name == old input.name and input.end == old input.end
-  claim input.position() == (old input).position()
-  claim if succeeds { result <= input.buffered().size }
-  claim every contents: List<u8> {
-    if succeeds and input.end == system.no_limit and io.holds(input.name, contents) {
-      result == 0
-        or input.buffered()[..result] == contents[input.position()..input.position() + result]
-    }
-  }
-
-  var searched: Size = 0
-  while input.fill(searched + 1) > searched {
-    if input.buffered()[searched..].find('\n') is some(at) { return searched + at + 1 }
-    searched = input.buffered().size
-  }
-
-  searched
-}
-
-// Whether `text` has a line feed with nothing but blank space after it.
-spec fn ends_between_lines(text: [u8]) -> Bool {
-  any at in 0..text.size {
-    text[at] == '\n' and every later in at..text.size { text[later].is_space() }
-  }
-}
-
-// This can't use `each_line`, which doesn't show whether the last line was ended.
-fn read_table(file: cli.File) -> Table {
-  // A file that ends partway through a line never gives a table.
-  claim never uses files except [files.read]
-  claim every contents: List<u8> {
-    if succeeds and io.holds(file.path().display(), contents) { ends_between_lines(contents) }
-  }
-
-  var input = io.reader(file.path()), parser = table_file.Parser.new(), line_number = 0
-  if input.fill(byte_order_mark.size) > 0 and input.buffered().starts_with(byte_order_mark) {
-    input.skip(byte_order_mark.size)
-  }
-
-  while input.fill(1) > 0 {
-    invariant input.name == file.path().display() and input.end == system.no_limit
-    invariant every contents: List<u8> {
-      if io.holds(input.name, contents) {
-        input.position() <= contents.size
-          and (parser.table is none or ends_between_lines(contents[..input.position()]))
-      }
-    }
-
-    size = buffer_line(edit input)
-    line_number += 1
-    parser.add_line(input.buffered()[..size]) catch problem {
-      fail bad_line(file.text(), line_number, problem)
-    }
-
-    input.skip(size)
-  }
-
-  parser.finish() catch problem {
-    fail Failure { message: "{file.text()}: {problem.message()}" }
-  }
-}
-
-fn read_margins(file: cli.File?) -> List<Margin> {
-  // Each line that's read gives one margin, in order.
-  claim if succeeds {
-    result.map(margin => some(margin)) == rows.parse_margin.calls.map(call => call.result)
-  }
-
-  var margins = List<Margin>()
-  each_line(io.reader_or_stdin(file?.path()), name_of(file), line => {
-    margins.push(rows.parse_margin(line))
-  })
-
-  margins
 }
 
 spec fn answers(table: Table, margins: [Margin]) -> [u8] {
