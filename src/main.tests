@@ -1,6 +1,9 @@
 // These tests run the real main on a simulated machine.
 import file_details
 import server/scenarios { CommandResult, check_all_or_nothing, read_file, run_command, write_file }
+import ./calibration { Table }
+import ./checking { BinCount }
+import ./table_file
 
 const table_text = "margin,probability\n-1,0\n0,0.5\n1,0.5\n3,1\n"
 
