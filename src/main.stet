@@ -7,7 +7,7 @@ import ./commands/check
 import ./commands/fit
 import ./old_scorer { OldScorer }
 import ./outcome { Failure, Outcome }
-import ./run_files { is_new_input, messages_spare, standard_input, would_get_messages }
+import ./run_files { RunFiles, is_new_input, messages_spare, standard_input }
 import ./scorer { Scorer }
 import ./weights { is_ordinary_or_missing, load_scorer }
 
@@ -89,22 +89,22 @@ fn run(command: Command) -> Outcome {
   }
 }
 
+fn Command.files(self) -> RunFiles {
+  match self {
+    :fit(options) => options.files()
+    :apply(options) => options.files()
+    :check(options) => options.files()
+  }
+}
+
 // Whether standard error goes into one of the command's inputs, or into the table at --out.
 fn would_damage_files(command: Command) -> Bool {
   claim result or messages_spare_files(command)
 
-  match command {
-    :fit(options) => would_get_messages(options.weights.path())
-      or would_get_messages(options.sample.path())
-      or (options.out is some(out) and would_get_messages(out.path()))
-    :apply(options) => would_get_messages(options.table.path())
-      or would_get_messages(options.margins?.path() else standard_input)
-    :check(options) => would_get_messages(options.weights.path())
-      or would_get_messages(options.table.path())
-      or would_get_messages(options.sample.path())
-  }
+  command.files().would_get_messages()
 }
 
+// This lists the files for itself, so that a proof fails if a command's `files` leaves one out.
 spec fn messages_spare_files(command: Command) -> Bool {
   match command {
     :fit(options) => messages_spare(options.weights.path())

@@ -4,9 +4,7 @@ import io
 import ../calibration { Margin, Table }
 import ../inputs { read_margins, read_table }
 import ../outcome { Outcome }
-import ../run_files {
-  refuse_shared_input, refuse_to_overwrite, spares_every_input, standard_output,
-}
+import ../run_files { RunFiles, refuse_shared_input, spares_every_input, standard_output }
 
 pub data Options {
   table: cli.File,     // a calibration table
@@ -14,6 +12,8 @@ pub data Options {
 }
 
 pub Options is cli.Cli { table as "--table FILE", margins as "MARGINS" }
+
+pub fn Options.files(self) -> RunFiles { RunFiles { inputs: [@table, @margins] } }
 
 // Every margin is read first, so that a bad line can't leave half an answer behind.
 pub fn run(options: Options) -> Outcome {
@@ -26,8 +26,7 @@ pub fn run(options: Options) -> Outcome {
     }
   }
 
-  refuse_to_overwrite(options.table, out: none)
-  refuse_to_overwrite(options.margins, out: none)
+  options.files().refuse_to_overwrite()
   refuse_shared_input(options.table, options.margins, role: "margins")
 
   table = read_table(options.table)

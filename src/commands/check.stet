@@ -5,9 +5,7 @@ import ../checking { BinCount }
 import ../inputs { read_table, score_sample }
 import ../outcome { Outcome }
 import ../report_text
-import ../run_files {
-  refuse_shared_input, refuse_to_overwrite, spares, spares_every_input, standard_output,
-}
+import ../run_files { RunFiles, refuse_shared_input, spares, spares_every_input, standard_output }
 import ../weights { load_scorer, refuse_special_weights }
 
 pub data Options {
@@ -27,6 +25,8 @@ pub Options is cli.Cli {
   max_error as "--max-error E",
   sample as "SAMPLE"
 }
+
+pub fn Options.files(self) -> RunFiles { RunFiles { inputs: [@weights, @table, @sample] } }
 
 pub fn run(options: Options) -> Outcome {
   claim before load_scorer(weights) { identical(weights, options.weights) }
@@ -63,9 +63,7 @@ pub fn run(options: Options) -> Outcome {
   }
 
   refuse_special_weights(options.weights)
-  refuse_to_overwrite(options.weights, out: none)
-  refuse_to_overwrite(options.table, out: none)
-  refuse_to_overwrite(options.sample, out: none)
+  options.files().refuse_to_overwrite()
   refuse_shared_input(options.table, options.sample, role: "sample")
 
   scorer = load_scorer(options.weights)

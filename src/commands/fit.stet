@@ -6,7 +6,7 @@ import ../inputs { score_sample }
 import ../outcome { Failure, Outcome }
 import ../pooling
 import ../run_files {
-  refuse_to_overwrite, spares, spares_every_input, standard_output, would_spoil_printed_table,
+  RunFiles, spares, spares_every_input, standard_output, would_spoil_printed_table,
 }
 import ../table_file
 import ../weights { load_scorer, refuse_special_weights }
@@ -21,6 +21,8 @@ pub data Options {
 pub Options is cli.Cli {
   weights as "--weights FILE", floor as "--floor P", out as "--out FILE", sample as "SAMPLE"
 }
+
+pub fn Options.files(self) -> RunFiles { RunFiles { inputs: [@weights, @sample], out: @out } }
 
 pub fn run(options: Options) -> Outcome {
   claim before load_scorer(weights) { identical(weights, options.weights) }
@@ -59,9 +61,11 @@ pub fn run(options: Options) -> Outcome {
     }
   }
 
+  // Whether it would be spoiled can only be told once it has been printed.
+  claim before would_spoil_printed_table(_) { io.save_or_print returned _ }
+
   refuse_special_weights(options.weights)
-  refuse_to_overwrite(options.weights, options.out)
-  refuse_to_overwrite(options.sample, options.out)
+  options.files().refuse_to_overwrite()
 
   scorer = load_scorer(options.weights)
   examples = score_sample(scorer, options.sample)
