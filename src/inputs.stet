@@ -3,14 +3,12 @@ import cli
 import io
 import system
 import ./calibration { Margin, Table }
-import ./outcome { Failure }
+import ./lines { Lines }
 import ./pooling { Example }
-import ./rows { Problem }
+import ./rows
 import ./run_files { name_of }
 import ./scorer { Scorer }
 import ./table_file
-
-const byte_order_mark = "\u{feff}"
 
 pub fn score_sample(scorer: Scorer, file: cli.File) -> List<Example> {
   // Each row that's read becomes one example, with its own label and the margin of its features.
@@ -28,16 +26,15 @@ pub fn score_sample(scorer: Scorer, file: cli.File) -> List<Example> {
       and Scorer.margin.calls.size == labels_read().size - 1
   }
 
-  var examples = List<Example>()
-  each_line(io.reader(file.path()), file.text(), line => {
-    row = rows.parse_labeled(line) else return
-    examples.push(Example { margin: scorer.margin(row.features), is_positive: row.is_positive })
-  })
-
-  if examples.is_empty() {
-    fail Failure { message: "{file.text()}: the sample has no examples" }
+  var lines = Lines(io.reader(file.path()), file.text()), examples = List<Example>()
+  while lines.advance() {
+    parsed = rows.parse_labeled(lines.current()) catch e { fail lines.bad_line(e.message()) }
+    row = parsed else continue
+    margin = scorer.margin(row.features) catch e { fail lines.bad_line(e.message()) }
+    examples.push(Example { margin, is_positive: row.is_positive })
   }
 
+  if examples.is_empty() { fail lines.bad_file("the sample has no examples") }
   examples
 }
 
@@ -53,15 +50,15 @@ pub fn read_margins(file: cli.File?) -> List<Margin> {
     result.map(margin => some(margin)) == rows.parse_margin.calls.map(call => call.result)
   }
 
-  var margins = List<Margin>()
-  each_line(io.reader_or_stdin(file?.path()), name_of(file), line => {
-    margins.push(rows.parse_margin(line))
-  })
+  var lines = Lines(io.reader_or_stdin(file?.path()), name_of(file)), margins = List<Margin>()
+  while lines.advance() {
+    margin = rows.parse_margin(lines.current()) catch e { fail lines.bad_line(e.message()) }
+    margins.push(margin)
+  }
 
   margins
 }
 
-// This can't use `each_line`, which doesn't show whether the last line was ended.
 pub fn read_table(file: cli.File) -> Table {
   // A file that ends partway through a line never gives a table.
   claim never uses files except [files.read]
@@ -69,32 +66,21 @@ pub fn read_table(file: cli.File) -> Table {
     if succeeds and io.holds(file.path().display(), contents) { ends_between_lines(contents) }
   }
 
-  var input = io.reader(file.path()), parser = table_file.Parser.new(), line_number = 0
-  if input.fill(byte_order_mark.size) > 0 and input.buffered().starts_with(byte_order_mark) {
-    input.skip(byte_order_mark.size)
-  }
-
-  while input.fill(1) > 0 {
-    invariant input.name == file.path().display() and input.end == system.no_limit
+  var lines = Lines(io.reader(file.path()), file.text()), parser = table_file.Parser.new()
+  while lines.advance() {
+    invariant lines.input.name == file.path().display() and lines.input.end == system.no_limit
+    invariant lines.line_number > 0 or parser.table is none
     invariant every contents: List<u8> {
-      if io.holds(input.name, contents) {
-        input.position() <= contents.size
-          and (parser.table is none or ends_between_lines(contents[..input.position()]))
+      done = lines.line_end()
+      if lines.reads(contents) {
+        done <= contents.size and (parser.table is none or ends_between_lines(contents[..done]))
       }
     }
 
-    size = buffer_line(edit input)
-    line_number += 1
-    parser.add_line(input.buffered()[..size]) catch problem {
-      fail bad_line(file.text(), line_number, problem)
-    }
-
-    input.skip(size)
+    parser.add_line(lines.current()) catch e { fail lines.bad_line(e.message()) }
   }
 
-  parser.finish() catch problem {
-    fail Failure { message: "{file.text()}: {problem.message()}" }
-  }
+  parser.finish() catch e { fail lines.bad_file(e.message()) }
 }
 
 // Whether `text` has a line feed with nothing but blank space after it.
@@ -102,42 +88,4 @@ spec fn ends_between_lines(text: [u8]) -> Bool {
   any at in 0..text.size {
     text[at] == '\n' and every later in at..text.size { text[later].is_space() }
   }
-}
-
-// Passes each line to `handle`, and adds the file's name and the line's number to its problems.
-fn each_line(take input: io.Reader, name: Str, handle: fn([u8]) fails Problem) {
-  // The reader would take a lone byte-order mark, with no line feed, for a blank line.
-  first_size = buffer_line(edit input)
-  if input.buffered()[..first_size] == byte_order_mark.bytes { return }
-
-  var line_number = 0
-  input.each_line(line => {
-    line_number += 1
-    handle(line) catch problem { fail bad_line(name, line_number, problem) }
-  })
-}
-
-// Reads until the next line is buffered, and returns its size, with its line feed if it has one.
-fn buffer_line(edit input: io.Reader) -> Size {
-  claim input.name == old input.name and input.end == old input.end
-  claim input.position() == (old input).position()
-  claim if succeeds { result <= input.buffered().size }
-  claim every contents: List<u8> {
-    if succeeds and input.end == system.no_limit and io.holds(input.name, contents) {
-      result == 0
-        or input.buffered()[..result] == contents[input.position()..input.position() + result]
-    }
-  }
-
-  var searched: Size = 0
-  while input.fill(searched + 1) > searched {
-    if input.buffered()[searched..].find('\n') is some(at) { return searched + at + 1 }
-    searched = input.buffered().size
-  }
-
-  searched
-}
-
-fn bad_line(name: Str, line_number: Int, problem: Problem) -> Failure {
-  Failure { message: "{name}: line {line_number}: {problem.message()}" }
 }

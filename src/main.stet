@@ -22,13 +22,12 @@ claim never uses Stdout except [fit.run, apply.run, check.run, cli.read, cli.rep
 // Every input is opened in a way that `spares_every_input` sees. C is granted no file, since
 // it has other rights than the user, and a name can mean another file in its process.
 claim never uses io.stdin except [io.reader_or_stdin]
-claim never uses Stdin except [io.reader_or_stdin, io.Reader.each_line, io.Reader.fill]
+claim never uses Stdin except [io.reader_or_stdin, io.Reader.fill]
 
 claim never uses files.read except [
   io.read,
   io.reader,
   io.reader_or_stdin,
-  io.Reader.each_line,
   io.Reader.fill,
   io.is_same_file,
   io.stat,
