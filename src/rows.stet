@@ -1,42 +1,23 @@
 // The lines of numbers that the input files are made of, and what can be wrong with one.
+import ./calibration { Margin }
 
-pub type Finite = F64 where it.is_finite()
-
-pub type Problem =
-  | not_a_number(column: Int)
-  | not_one_margin
-  | not_a_label
-  | wrong_feature_count(expected: Size, found: Size)
-  | margin_overflows
-  | no_header
-  | not_an_endpoint
-  | not_a_probability
-  | margin_does_not_rise
-  | probability_falls
-  | no_endpoints
-  | cut_short
+pub type Problem = not_a_number(column: Int) | not_one_margin | not_a_label
 
 pub fn Problem.message(self) -> Text {
   match self {
     :not_a_number(column) => "column {column} isn't a finite number"
     :not_one_margin => "expected one margin"
     :not_a_label => "the label isn't 0 or 1"
-    :wrong_feature_count(expected, found) =>
-      "expected {expected.with_noun("feature", "features")}, but found {found}"
-    :margin_overflows => "the margin is too large to be finite"
-    :no_header => "a table begins with the line margin,probability"
-    :not_an_endpoint => "expected a margin and a probability"
-    :not_a_probability => "the probability isn't between 0 and 1"
-    :margin_does_not_rise => "the margin isn't above the one before it"
-    :probability_falls => "the probability is below the one before it"
-    :no_endpoints => "the table has no endpoints"
-    :cut_short => "the table may have been cut short. If it's whole, add a line break at the end"
   }
 }
 
 // Reads numbers with commas between them. A blank line has none.
-pub fn parse_numbers(line: [u8]) -> List<Finite> {
-  var numbers = List<Finite>()
+pub fn parse_numbers(line: [u8]) -> List<F64> {
+  claim if succeeds {
+    every number in result { number.is_finite() }
+  }
+
+  var numbers = List<F64>()
   if line.trim().is_empty() { return numbers }
   for cell in line.split(',') {
     number = cell.trim().to_float() else fail Problem.not_a_number(numbers.size + 1)
@@ -47,15 +28,19 @@ pub fn parse_numbers(line: [u8]) -> List<Finite> {
 }
 
 // Refuses a blank line, since skipping it would put the later answers beside the wrong margins.
-pub fn parse_margin(line: [u8]) -> Finite {
+pub fn parse_margin(line: [u8]) -> Margin {
   [margin] = parse_numbers(line) else fail Problem.not_one_margin
   margin
 }
 
-pub data LabeledRow { is_positive: Bool, features: List<Finite> }
+pub data LabeledRow { is_positive: Bool, features: List<F64> }
 
 // Reads a label and then the features. Returns none for a blank line.
 pub fn parse_labeled(line: [u8]) -> LabeledRow? {
+  claim if succeeds and result is some(row) {
+    every feature in row.features { feature.is_finite() }
+  }
+
   var numbers = parse_numbers(line)
   if numbers.is_empty() { return none }
   label = numbers.remove(0)

@@ -1,7 +1,16 @@
 // The only way in to the C scorer. It keeps rows of the wrong length out.
 import ./calibration { Margin }
 import ./old_scorer { Model, OldScorer }
-import ./rows { Problem }
+
+pub type Problem = wrong_feature_count(expected: Size, found: Size) | margin_overflows
+
+pub fn Problem.message(self) -> Text {
+  match self {
+    :wrong_feature_count(expected, found) =>
+      "expected {expected.with_noun("feature", "features")}, but found {found}"
+    :margin_overflows => "the margin is too large to be finite"
+  }
+}
 
 pub type Scorer { model: Model, pub readonly feature_count: Size }
 

@@ -1,8 +1,31 @@
 // A calibration table as CSV: a header, and then a line for each endpoint.
 import ./calibration { Endpoint, Probability, Table }
-import ./rows { Problem }
+import ./rows
 
 const header = "margin,probability"
+
+pub type Problem =
+  | no_header
+  | bad_numbers(rows.Problem)
+  | not_an_endpoint
+  | not_a_probability
+  | margin_does_not_rise
+  | probability_falls
+  | no_endpoints
+  | cut_short
+
+pub fn Problem.message(self) -> Text {
+  match self {
+    :no_header => "a table begins with the line {header}"
+    :bad_numbers(problem) => problem.message()
+    :not_an_endpoint => "expected a margin and a probability"
+    :not_a_probability => "the probability isn't between 0 and 1"
+    :margin_does_not_rise => "the margin isn't above the one before it"
+    :probability_falls => "the probability is below the one before it"
+    :no_endpoints => "the table has no endpoints"
+    :cut_short => "the table may have been cut short. If it's whole, add a line break at the end"
+  }
+}
 
 // Each number has all the digits that it needs to be read back exactly.
 pub fn format(table: Table) -> Text {
@@ -40,7 +63,8 @@ pub fn Parser.add_line(edit self, line: [u8]) {
 pub fn Parser.finish(take self) -> Table { @table else fail Problem.no_endpoints }
 
 fn parse_endpoint(line: [u8]) -> Endpoint {
-  [margin, value] = rows.parse_numbers(line) else fail Problem.not_an_endpoint
+  numbers = rows.parse_numbers(line) catch problem { fail Problem.bad_numbers(problem) }
+  [margin, value] = numbers else fail Problem.not_an_endpoint
   probability = Probability.of(value) else fail Problem.not_a_probability
   Endpoint { margin, probability }
 }

@@ -19,7 +19,7 @@ test "a file that isn't a table is refused" {
   expect parse("1,0.5\n") fails :no_header
   expect parse(each("", "{header}\n")) fails :no_endpoints
   expect parse("{header}\n{each("1", "1,0.5,3")}\n") fails :not_an_endpoint
-  expect parse("{header}\ninf,1\n") fails :not_a_number(1)
+  expect parse("{header}\ninf,1\n") fails :bad_numbers(:not_a_number(1))
 }
 
 test "a table is read back exactly as it was written" (table: Table) {
