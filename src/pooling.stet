@@ -1,5 +1,5 @@
 // Fits a table to a labeled sample, by pooling adjacent blocks that violate order.
-part proofs/pooling
+part specs/pooling, proofs/pooling
 
 import ./calibration { Endpoint, Margin, Probability, Table }
 
@@ -20,34 +20,6 @@ data Block {
   positives: Size,
   probability: Probability,
 } where start < end, positives <= end - start
-
-fn Block.new(start: Size, end: Size, low: Margin, high: Margin, positives: Size) -> Block {
-  require start < end, positives <= end - start
-
-  Block { start, end, low, high, positives, probability: share(positives, end - start) }
-}
-
-pub fn share(part: Size, whole: Size) -> F64 {
-  require 0 < whole, part <= whole
-
-  claim 0.0 <= result <= 1.0
-
-  F64(part) / F64(whole)
-}
-
-fn Block.joined(self, next: Block) -> Block {
-  require @end == next.start
-
-  Block.new(@start, next.end, @low, next.high, @positives + next.positives)
-}
-
-// Whether the share of positives is above 1 - floor. That subtraction would round, and so would put
-// 17 in 25 above 1 - 0.32, and 1 in 1 not above 1 - 1e-20.
-fn is_too_high(positives: Size, size: Size, floor: Floor) -> Bool {
-  require 0 < size, positives <= size
-
-  share(size - positives, size) < floor
-}
 
 pub fn fit(take examples: List<Example>, floor: Floor) -> Table {
   require not examples.is_empty()
@@ -106,144 +78,6 @@ fn refuse_if_too_uneven(examples: [Example], floor: Floor) {
   (positives, size) = (examples.count(example => example.is_positive), examples.size)
   if share(positives, size) < floor or is_too_high(positives, size, floor) {
     fail TooUneven { positives, size }
-  }
-}
-
-spec fn has_enough_of_each(examples: [Example], floor: Floor) -> Bool {
-  Share { positives, size } = share_in(examples)
-  0 <= positives <= size <= Int.max_value()
-    and F64(positives) / F64(size) >= floor
-    and F64(size - positives) / F64(size) >= floor
-}
-
-// The upper bound allows for rounding, since as floats 17 / 25 is above 1 - 0.32.
-spec fn is_within(probability: F64, floor: Floor) -> Bool {
-  floor <= probability <= 1.0 - floor + 1e-15 and (floor == 0.0 or 0.0 < probability < 1.0)
-}
-
-// The table doesn't mislead: of the examples that get a probability, just that share are positive.
-pub proof fn fit_is_calibrated(examples: List<Example>, floor: Floor, example: Example) {
-  require examples.has(example)
-
-  claim if fit(examples, floor) returns table { is_calibrated_at(table, example.margin, examples) }
-
-  if fit(examples, floor) returns table {
-    blocks_are_calibrated(table, example.margin, examples, floor)
-  }
-}
-
-pub spec fn is_calibrated_at(table: Table, margin: Margin, examples: [Example]) -> Bool {
-  probability = table.calibrate(margin)
-  is_share(probability, Share {
-    positives: examples.count(
-      other => table.calibrate(other.margin) == probability and other.is_positive
-    ),
-    size: examples.count(other => table.calibrate(other.margin) == probability),
-  })
-}
-
-spec fn is_share(probability: F64, share: Share) -> Bool {
-  0 <= share.positives <= share.size <= Int.max_value()
-    and probability == F64(share.positives) / F64(share.size)
-}
-
-spec fn has_block_around(table: Table, margin: Margin, examples: [Example], floor: Floor) -> Bool {
-  any low in table.endpoints {
-    any high in table.endpoints {
-      low.margin <= margin <= high.margin and is_block(low, high, table, examples, floor)
-    }
-  }
-}
-
-// Whether the rows `low` and `high` are the two ends of a block that's true to the sample.
-spec fn is_block(
-  low: Endpoint,
-  high: Endpoint,
-  table: Table,
-  examples: [Example],
-  floor: Floor,
-) -> Bool {
-  whole = share_between(examples, low.margin, high.margin)
-
-  // Both rows have the block's share of positives, and no other row does.
-  has_share = low.probability == high.probability and is_share(low.probability, whole)
-  is_alone = every row in table.endpoints {
-    if row.probability == low.probability { row.margin == low.margin or row.margin == high.margin }
-  }
-
-  // No lower part of it has a smaller share, or that part should have been a block of its own.
-  had_to_be_pooled = every cut: Margin {
-    if low.margin <= cut <= high.margin {
-      share_between(examples, low.margin, cut).is_at_least(whole)
-    }
-  }
-
-  // A floor may pool the two end blocks further, as `pool_lowest` and `pool_highest` claim.
-  is_at_an_end = (every example in examples { low.margin <= example.margin })
-    or every example in examples { example.margin <= high.margin }
-
-  is_exempt = examples.size > max_exact_size or (floor > 0.0 and is_at_an_end)
-  has_share and is_alone and (is_exempt or had_to_be_pooled)
-}
-
-spec fn share_between(examples: [Example], low: Margin, high: Margin) -> Share {
-  Share {
-    positives: examples.count(example => low <= example.margin <= high and example.is_positive),
-    size: examples.count(example => low <= example.margin <= high),
-  }
-}
-
-spec fn is_sorted(examples: [Example]) -> Bool {
-  every later in 0..examples.size {
-    every earlier in 0..later { examples[earlier].margin <= examples[later].margin }
-  }
-}
-
-// Whether the block is true to its examples, and doesn't end in the middle of a tie.
-spec fn describes(block: Block, sorted: [Example]) -> Bool {
-  block.end <= sorted.size
-    and block.low == sorted[block.start].margin
-    and block.high == sorted[block.end - 1].margin
-    and block.positives == sorted[block.start..block.end].count(example => example.is_positive)
-    and block.probability == F64(block.positives) / F64(block.end - block.start)
-    and (block.end == sorted.size or block.high < sorted[block.end].margin)
-}
-
-// Whether the blocks hold each of the first `size` examples once.
-spec fn covers(blocks: [Block], size: Int) -> Bool {
-  if blocks.size == 0 { return size == 0 }
-  blocks[0].start == 0
-    and blocks[blocks.size - 1].end == size
-    and every at in 1..blocks.size { blocks[at - 1].end == blocks[at].start }
-}
-
-spec fn is_rising(blocks: [Block]) -> Bool {
-  (every block in blocks { block.low <= block.high }) and every at in 1..blocks.size {
-    blocks[at - 1].high < blocks[at].low and blocks[at - 1].probability < blocks[at].probability
-  }
-}
-
-// Shares are compared as floats. Up to this many examples, that's proved to be exact.
-const max_exact_size = 30_000_000
-
-// A share of positives, with no rounding.
-spec data Share { positives: Int, size: Int }
-
-spec fn Share.is_at_least(self, other: Share) -> Bool {
-  @positives * other.size >= other.positives * @size
-}
-
-spec fn share_in(examples: [Example]) -> Share {
-  Share { positives: examples.count(example => example.is_positive), size: examples.size }
-}
-
-// Whether the block had to be pooled: wherever it's cut between two margins, the parts would
-// violate order or tie.
-spec fn is_indivisible(block: Block, sorted: [Example]) -> Bool {
-  block.end <= sorted.size and every cut in block.start + 1..block.end {
-    if sorted[cut - 1].margin < sorted[cut].margin {
-      share_in(sorted[block.start..cut]).is_at_least(share_in(sorted[cut..block.end]))
-    }
   }
 }
 
@@ -307,14 +141,6 @@ fn ties_from(sorted: [Example], start: Size) -> Block {
   while end < sorted.size and sorted[end].margin == margin { end += 1 }
   positives = sorted[start..end].count(example => example.is_positive)
   Block.new(start, end, margin, margin, positives)
-}
-
-// Whether the blocks rise, hold every example once, and are true to their examples.
-spec fn divides(blocks: [Block], sorted: [Example]) -> Bool {
-  blocks.size > 0
-    and covers(blocks, sorted.size)
-    and is_rising(blocks)
-    and every block in blocks { describes(block, sorted) }
 }
 
 // A pooled share lies between those of its parts, so pooling an end can't break the order. But a
@@ -386,35 +212,12 @@ fn pool_highest(edit blocks: List<Block>, floor: Floor, sorted: ProofOnly<[Examp
   blocks.push(highest)
 }
 
-spec fn share_of_negatives(block: Block) -> F64 {
-  claim result >= 0.0
-
-  F64(block.end - block.start - block.positives) / F64(block.end - block.start)
-}
-
-fn Block.endpoint(self, margin: Margin) -> Endpoint {
-  Endpoint { margin, probability: @probability }
-}
-
-spec fn is_end_of(endpoint: Endpoint, block: Block) -> Bool {
-  (endpoint.margin == block.low or endpoint.margin == block.high)
-    and endpoint.probability == block.probability
-}
-
 // A block gets a row for each end, or just one if they're the same margin.
 fn table_of(blocks: [Block]) -> Table {
   require not blocks.is_empty()
   proved require is_rising(blocks)
 
-  claim every block in blocks {
-    result.endpoints.has(Endpoint { margin: block.low, probability: block.probability })
-      and result.endpoints.has(Endpoint { margin: block.high, probability: block.probability })
-  }
-
-  // It has no other rows.
-  claim every endpoint in result.endpoints {
-    any block in blocks { is_end_of(endpoint, block) }
-  }
+  claim lists(result, blocks)
 
   var table = Table.new(blocks[0].endpoint(blocks[0].low))
   for at, block in blocks {
@@ -423,4 +226,36 @@ fn table_of(blocks: [Block]) -> Table {
   }
 
   table
+}
+
+fn Block.new(start: Size, end: Size, low: Margin, high: Margin, positives: Size) -> Block {
+  require start < end, positives <= end - start
+
+  Block { start, end, low, high, positives, probability: share(positives, end - start) }
+}
+
+fn Block.joined(self, next: Block) -> Block {
+  require @end == next.start
+
+  Block.new(@start, next.end, @low, next.high, @positives + next.positives)
+}
+
+fn Block.endpoint(self, margin: Margin) -> Endpoint {
+  Endpoint { margin, probability: @probability }
+}
+
+pub fn share(part: Size, whole: Size) -> F64 {
+  require 0 < whole, part <= whole
+
+  claim 0.0 <= result <= 1.0
+
+  F64(part) / F64(whole)
+}
+
+// Whether the share of positives is above 1 - floor. That subtraction would round, and so would put
+// 17 in 25 above 1 - 0.32, and 1 in 1 not above 1 - 1e-20.
+fn is_too_high(positives: Size, size: Size, floor: Floor) -> Bool {
+  require 0 < size, positives <= size
+
+  share(size - positives, size) < floor
 }

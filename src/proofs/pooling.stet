@@ -1,4 +1,4 @@
-// Lemmas for the claims in pooling.stet.
+// Lemmas for the claims in pooling.stet and specs/pooling.stet.
 part of pooling
 
 proof fn shares_compare_exactly(part: Size, whole: Size, other_part: Size, other_whole: Size) {
@@ -76,28 +76,6 @@ proof fn first_outweighs_the_whole(first: Share, last: Share) {
   require first.is_at_least(last)
 
   claim first.is_at_least(first.plus(last))
-}
-
-spec fn may_be_divisible(block: Block, sorted: [Example], floor: Floor) -> Bool {
-  sorted.size > max_exact_size or (floor > 0.0 and (block.start == 0 or block.end == sorted.size))
-}
-
-// What's left of `pool`'s claims once the ends have been pooled.
-spec fn is_pooled(blocks: [Block], sorted: [Example], floor: Floor) -> Bool {
-  is_sorted(sorted) and divides(blocks, sorted) and every block in blocks {
-    may_be_divisible(block, sorted, floor) or is_indivisible(block, sorted)
-  }
-}
-
-// All that `table_of` claims of its table.
-spec fn lists(table: Table, blocks: [Block]) -> Bool {
-  (every block in blocks {
-    table.endpoints.has(Endpoint { margin: block.low, probability: block.probability })
-      and table.endpoints.has(Endpoint { margin: block.high, probability: block.probability })
-  })
-    and every endpoint in table.endpoints {
-      any block in blocks { is_end_of(endpoint, block) }
-    }
 }
 
 // Restates the claims of `pool` and `table_of` in terms of the unsorted sample and the table.
