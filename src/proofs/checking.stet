@@ -1,27 +1,10 @@
-// Lemmas for the claims in checking.stet.
+// Lemmas for the claims in checking.stet and specs/checking.stet.
 part of checking
 
 proof fn position_is_rank(sorted: [Prediction], at: Int) {
   require is_sorted(sorted), 0 <= at < sorted.size, is_between_ties(sorted, at)
 
   claim sorted.count(other => other.probability < sorted[at].probability) == at
-}
-
-// Whether `start..end` holds all the examples of one bin number, and no others.
-spec fn spans_a_bin(start: Int, end: Int, sorted: [Prediction], bin_count: Int) -> Bool {
-  0 <= start < end <= sorted.size
-    and is_between_ties(sorted, start)
-    and is_between_ties(sorted, end)
-    and bin_number(sorted[end - 1].probability, sorted, bin_count)
-      == start * bin_count / sorted.size
-    and (end == sorted.size or start * bin_count / sorted.size < end * bin_count / sorted.size)
-}
-
-spec fn sums_up(bin: Bin, members: [Prediction]) -> Bool {
-  bin.examples == members.size > 0
-    and bin.lowest == members[0].probability
-    and bin.highest == members[members.size - 1].probability
-    and bin.positives == members.count(prediction => prediction.is_positive)
 }
 
 // Whether the bins are those of the first `done` examples.
@@ -86,11 +69,6 @@ proof fn binning_ignores_order(
   }
 }
 
-spec fn comes_before(a: Prediction, b: Prediction) -> Bool {
-  a.probability < b.probability
-    or (a.probability == b.probability and not a.is_positive and b.is_positive)
-}
-
 // Without -0, predictions that tie in the sort are the same, so there's only one sorted order.
 proof fn sorting_ignores_order(table: Table, examples: [Example], reordered: [Example]) {
   require is_permutation(reordered, examples)
@@ -110,13 +88,6 @@ proof fn sorting_ignores_order(table: Table, examples: [Example], reordered: [Ex
 
   // This is what the steps above are for.
   permutation_sorted(first, second, (a, b) => comes_before(a, b))
-}
-
-spec fn is_tie_of(tie: Tie, predictions: [Prediction]) -> Bool {
-  (any prediction in predictions { prediction.probability == tie.probability })
-    and tie.size == predictions.count(other => other.probability == tie.probability)
-    and tie.positives
-      == predictions.count(other => other.probability == tie.probability and other.is_positive)
 }
 
 proof fn tie_is_whole(tie: Tie, start: Int, sorted: [Prediction]) {
