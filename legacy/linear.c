@@ -1,11 +1,7 @@
-#define _POSIX_C_SOURCE 200809L /* For getline and fmemopen. */
-
 #include "linear.h"
 
 #include <ctype.h>
-#include <errno.h>
 #include <math.h>
-#include <stdio.h>
 #include <stdlib.h>
 #include <string.h>
 
@@ -43,7 +39,7 @@ static linear_status read_weight(linear_model *model, const char *text, const ch
   if (model->count == model->capacity) {
     size_t capacity = model->capacity ? 2 * model->capacity : 16;
     double *grown = realloc(model->weights, capacity * sizeof *grown);
-    if (!grown) return LINEAR_SYSTEM_ERROR;
+    if (!grown) return LINEAR_NO_MEMORY;
     model->weights = grown;
     model->capacity = capacity;
   }
@@ -52,46 +48,65 @@ static linear_status read_weight(linear_model *model, const char *text, const ch
   return LINEAR_OK;
 }
 
-static linear_status read_model(FILE *file, linear_model *model, size_t *line_number) {
+/* strtod needs a zero byte after its text, and the contents have none, so each line is copied. */
+typedef struct {
+  char *text;
+  size_t size, capacity;
+} line_copy;
+
+/* Copies the first line of contents, with its line feed. Returns 0 if memory runs out. */
+static int copy_line(line_copy *line, const char *contents, size_t size) {
+  const char *line_feed = memchr(contents, '\n', size);
+  line->size = line_feed ? (size_t)(line_feed - contents) + 1 : size;
+
+  if (line->size >= line->capacity) {
+    char *grown = realloc(line->text, line->size + 1);
+    if (!grown) return 0;
+    line->text = grown;
+    line->capacity = line->size + 1;
+  }
+
+  memcpy(line->text, contents, line->size);
+  line->text[line->size] = '\0';
+  return 1;
+}
+
+static linear_status read_model(const char *contents, size_t size, linear_model *model, size_t *line_number) {
   linear_status status = LINEAR_OK;
-  char *line = NULL;
-  size_t room = 0;
-  ssize_t size;
+  line_copy line = {0};
   int has_bias = 0;
 
   *line_number = 0;
-  while (status == LINEAR_OK && (size = getline(&line, &room, file)) >= 0) {
-    const char *start = *line_number == 0 ? skip_byte_order_mark(line) : line;
-    const char *text = skip_space(start), *end = line + size;
+  for (size_t at = 0; status == LINEAR_OK && at < size; at += line.size) {
+    if (!copy_line(&line, contents + at, size - at)) {
+      status = LINEAR_NO_MEMORY;
+      break;
+    }
+
+    const char *start = at == 0 ? skip_byte_order_mark(line.text) : line.text;
+    const char *text = skip_space(start), *end = line.text + line.size;
     ++*line_number;
     if (text == end || *text == '#') continue;
     status = has_bias ? read_weight(model, text, end) : read_bias(model, text, end);
     has_bias = 1;
   }
-  free(line);
+  free(line.text);
 
   if (status != LINEAR_OK) return status;
-  if (!feof(file)) return LINEAR_SYSTEM_ERROR;
   return model->count > 0 ? LINEAR_OK : LINEAR_NO_WEIGHTS;
 }
 
 linear_status linear_load(const void *contents, size_t size, linear_model **model, size_t *line_number) {
-  if (size == 0) return LINEAR_NO_WEIGHTS; /* Some systems' fmemopen refuses this. */
-
-  FILE *file = fmemopen((void *)contents, size, "r");
-  if (!file) return LINEAR_SYSTEM_ERROR;
-
   linear_model *loaded = calloc(1, sizeof *loaded);
-  linear_status status = loaded ? read_model(file, loaded, line_number) : LINEAR_SYSTEM_ERROR;
-  int reason = errno;
-  fclose(file);
+  if (!loaded) return LINEAR_NO_MEMORY;
+
+  linear_status status = read_model(contents, size, loaded, line_number);
   if (status == LINEAR_OK) {
     *model = loaded;
   } else {
     linear_free(loaded);
   }
 
-  errno = reason;
   return status;
 }
 

@@ -12,7 +12,7 @@ typedef struct linear_model linear_model;
 
 typedef enum {
   LINEAR_OK,
-  LINEAR_SYSTEM_ERROR, /* errno says why. */
+  LINEAR_NO_MEMORY,
   LINEAR_BAD_BIAS,
   LINEAR_BAD_WEIGHT,
   LINEAR_NO_WEIGHTS,

@@ -15,7 +15,7 @@ static StetOutcome old_scorer_Model_load(Bytes weights, StetOutcome ok(Model *re
     case LINEAR_BAD_BIAS: return stet_fail("line %zu: expected the word bias and a finite number", line);
     case LINEAR_BAD_WEIGHT: return stet_fail("line %zu: expected one finite weight", line);
     case LINEAR_NO_WEIGHTS: return stet_fail("there are no weights");
-    default: return stet_fail("%s", strerror(errno));
+    default: return stet_fail("%s", strerror(ENOMEM));
   }
 }
 

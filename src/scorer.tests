@@ -119,6 +119,13 @@ test "a zero byte doesn't end the weights" {
   expect load_error("bias 0\n1\u{0}\n") == "line 2: expected one finite weight"
 }
 
+test "each line is read whole and by itself, whatever the length of those before it" {
+  expect Scorer.load("bias 0\n0.25{"0".repeat(5000)}\n2\n{" ".repeat(9000)}3")
+      .margin([4.0, 1.0, 1.0])
+    == 6.0
+  expect load_error("bias\n1\n2\n") == "line 1: expected the word bias and a finite number"
+}
+
 test "a bad weights file is refused" {
   expect load_error(weights_in("no_bias.txt"))
     == "line 1: expected the word bias and a finite number"

@@ -15,7 +15,8 @@ pub fn load_scorer(weights: cli.File) -> Scorer {
   Scorer.load(contents) catch e { fail Failure { message: "{weights.text()}: {e.message}" } }
 }
 
-// Faults in the weights are worded as C words them, whether it or Stet finds them.
+// These four faults are worded as `strerror` does it, unlike those of the other inputs. Users may
+// rely on the words, so they have to stay.
 fn read_weights(weights: cli.File) -> List<u8> {
   io.read(weights.path()) catch e {
     reason = match e.reason {
