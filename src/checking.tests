@@ -1,16 +1,13 @@
 import random
 import ./calibration { Endpoint }
 import ./report_text
+import ./samples { SmallSample, examples_of, in_tenths }
 
 // Gives each margin from 0 to 1 itself as its probability.
 fn diagonal() -> Table {
   var table = Table.new(Endpoint { margin: 0.0, probability: 0.0 })
   table.push(Endpoint { margin: 1.0, probability: 1.0 })
   table
-}
-
-fn examples_of(rows: [(F64, Int)]) -> List<Example> {
-  rows.map(((margin, label)) => Example { margin, is_positive: label == 1 })
 }
 
 fn checked(rows: [(F64, Int)], bin_count: BinCount = 10) -> Report {
@@ -111,13 +108,7 @@ fn expect_plain_report(table: Table, examples: [Example], bin_count: BinCount) {
   expect report.calibration_error.is_near(average(distances), 1e-12)
 }
 
-type Step = Int where -2 <= it <= 12  // There are few, so that probabilities often tie.
 type FewBins = Int where 1 <= it <= 12
-type SmallSample = List<(Step, Bool)> where 1 <= it.size <= 40
-
-fn in_tenths(sample: SmallSample) -> List<Example> {
-  sample.map(((step, is_positive)) => Example { margin: F64(step) / 10.0, is_positive })
-}
 
 test "the report matches its definition when there are ties" (sample: SmallSample, bins: FewBins) {
   expect_plain_report(diagonal(), in_tenths(sample), bins)

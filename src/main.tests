@@ -3,6 +3,7 @@ import file_details
 import server/scenarios { CommandResult, check_all_or_nothing, read_file, run_command, write_file }
 import ./calibration { Table }
 import ./checking { BinCount }
+import ./samples { SmallSample }
 import ./table_file
 
 const table_text = "margin,probability\n-1,0\n0,0.5\n1,0.5\n3,1\n"
@@ -46,11 +47,8 @@ test "fit prints a table, or saves it" with scenarios {
   })
 }
 
-type Step = Int where -4 <= it <= 4  // There are few, so that margins often tie.
-type SmallSample = List<(Bool, Step)> where 1 <= it.size <= 12
-
 fn text_of(sample: SmallSample) -> Text {
-  sample.map(((label, step)) => "{Int(label)},0,{F64(step) / 3.0}\n").join("")
+  sample.map(((step, label)) => "{Int(label)},0,{F64(step) / 3.0}\n").join("")
 }
 
 fn save_table_of(sample: SmallSample) {
@@ -66,13 +64,13 @@ test "apply gives a fit's examples their own share of positives" (sample: SmallS
   with_tool(() => {
     save_table_of(sample)
 
-    margins = sample.map(((_, step)) => "{0.5 - F64(step) / 3.0}\n").join("")
+    margins = sample.map(((step, _)) => "{0.5 - F64(step) / 3.0}\n").join("")
     printed = run_command("apply --table table.csv", input: margins).stdout
     lines = printed.lines()
     expect lines.size == sample.size
     for line in lines {
       var alike = List<Bool>()
-      for at, (label, _) in sample {
+      for at, (_, label) in sample {
         if lines[at] == line { alike.push(label) }
       }
 
@@ -310,7 +308,8 @@ test "fit warns just when apply gives every margin one answer" (sample: SmallSam
       return
     }
 
-    margins = List.filled_by(41, at => "{F64(at - 20) / 8.0}\n").join("")
+    // These reach past both ends of any such sample's margins.
+    margins = List.filled_by(53, at => "{F64(at - 32) / 8.0}\n").join("")
     printed = run_command("apply --table table.csv", input: margins).stdout
     lines = printed.lines()
     stderr = if lines.all(line => line == lines[0]) { flat_warning(lines[0]) } else { "" }

@@ -1,5 +1,7 @@
+import ./samples { SmallSample, examples_of, in_tenths }
+
 fn fitted(examples: [(F64, Int)], floor: Floor = 0.0) -> List<(F64, F64)> {
-  table = fit(examples.map(((margin, label)) => Example { margin, is_positive: label == 1 }), floor)
+  table = fit(examples_of(examples), floor)
   table.endpoints.map(endpoint => (endpoint.margin, endpoint.probability))
 }
 
@@ -44,11 +46,8 @@ fn best_fit(examples: [Example], margin: F64) -> F64 {
   greatest
 }
 
-type Position = Int where -4 <= it <= 4  // There are few, so that margins often tie.
-type SmallSample = List<(Position, Bool)> where 1 <= it.size <= 24
-
 test "the table is the best monotone fit to the sample" (sample: SmallSample) {
-  examples = sample.map(((position, is_positive)) => Example { margin: F64(position), is_positive })
+  examples = in_tenths(sample)
   table = fit(examples, floor: 0.0)
   for example in examples {
     expect table.calibrate(example.margin) == best_fit(examples, example.margin)
@@ -154,7 +153,7 @@ fn floored_groups(examples: [Example], percent: Percent) -> List<List<Example>> 
 }
 
 test "a floor gives the table of a plain model" (sample: SmallSample, percent: Percent) {
-  examples = sample.map(((position, is_positive)) => Example { margin: F64(position), is_positive })
+  examples = in_tenths(sample)
   floor = F64(percent) / 100.0
   groups = floored_groups(examples, percent)
   if groups.any(group => is_below(group, percent) or is_above(group, 100 - percent)) {
