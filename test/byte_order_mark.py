@@ -1,9 +1,8 @@
 #!/usr/bin/env python3
 # Puts a byte-order mark at every position in each input of the built program.
 import itertools
-import os
-import subprocess
-from pathlib import Path
+
+from harness import run, write_files
 
 MARK = b"\xef\xbb\xbf"
 FILES = {
@@ -14,27 +13,27 @@ FILES = {
 }
 
 
-def run(name, contents):
-    for each, text in {**FILES, name: contents}.items():
-        Path(each).write_bytes(text)
+def run_with(name, contents):
+    write_files({**FILES, name: contents})
     is_fit = name in ("weights", "sample")
     command = "fit --weights weights sample" if is_fit else "apply --table table margins"
-    done = subprocess.run([os.environ["PROGRAM"], *command.split()], capture_output=True)
-    return done.returncode, done.stdout, done.stderr.decode()
+    return run(command)
 
 
 def expect_same(name, contents, plain):
-    assert run(name, contents) == run(name, plain), (name, contents, run(name, contents))
+    result = run_with(name, contents)
+    assert result == run_with(name, plain), (name, contents, result)
 
 
 def expect_refused(name, contents, line_number):
-    code, output, message = run(name, contents)
+    code, output, message = run_with(name, contents)
     assert (code, output) == (1, b""), (name, contents, code, output)
-    assert message.startswith(f"calibrate: {name}: line {line_number}: "), (contents, message)
+    start = f"calibrate: {name}: line {line_number}: "
+    assert message.decode().startswith(start), (contents, message)
 
 
 for name, text in FILES.items():
-    assert run(name, text)[0] == 0, name
+    assert run_with(name, text).code == 0, name
 
     # At the very start it changes nothing, whatever follows, and even if that's refused.
     for first, ending in itertools.product([b"", b" ", b"\n", b"# x\n", b"x\n"], [b"\n", b"\r\n"]):

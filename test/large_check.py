@@ -1,21 +1,14 @@
 #!/usr/bin/env python3
 # Checks a table against 3 million rows, and compares the report with one made from apply's answers.
-import os
 import random
-import subprocess
 from collections import defaultdict
 from math import fsum, log
 from pathlib import Path
 
+from harness import output_of
+
 SIZE = 3_000_000
 BINS = 1000
-
-
-def run(command):
-    done = subprocess.run([os.environ["PROGRAM"], *command.split()], capture_output=True, text=True)
-    assert (done.returncode, done.stderr) == (0, ""), done
-    return done.stdout
-
 
 # A row's one feature is its margin. Those beyond the table make two very large ties.
 random.seed(1)
@@ -28,7 +21,8 @@ Path("margins").write_text("".join(texts))
 Path("sample").write_text("".join(rows))
 Path("table").write_text("margin,probability\n-2,0.01\n0,0.1\n2.5,0.7\n")
 
-pairs = sorted(zip(map(float, run("apply --table table margins").split()), labels))
+answers = output_of("apply --table table margins", timeout=None)
+pairs = sorted(zip(map(float, answers.split()), labels))
 bins = defaultdict(list)
 for at, pair in enumerate(pairs):
     if at == 0 or pairs[at - 1][0] < pair[0]:
@@ -58,6 +52,6 @@ expected = [
     "lowest,highest,examples,positives,predicted,observed",
     *bin_lines,
 ]
-report = run(f"check --weights weights --table table --bins {BINS} sample")
-for line, wanted in zip(report.splitlines(), expected, strict=True):
+report = output_of(f"check --weights weights --table table --bins {BINS} sample", timeout=None)
+for line, wanted in zip(report.decode().splitlines(), expected, strict=True):
     assert line == wanted, (line, wanted)

@@ -4,8 +4,10 @@
 import os
 import pty
 import socket
-import subprocess
 from pathlib import Path
+from subprocess import DEVNULL
+
+from harness import run, write_files
 
 FILES = {
     "weights": b"bias 0\n1\n",
@@ -39,29 +41,22 @@ RUNS = [
 ]
 
 
-def run(command, stderr, stdin):
-    arguments = [os.environ["PROGRAM"], *command.split()]
-    done = subprocess.run(arguments, stdin=stdin, stdout=subprocess.PIPE, stderr=stderr, timeout=60)
-    return done.returncode, done.stdout
-
-
 # Returns how the run ended, what the files then hold, and what's in the one that got standard
 # error, which is still the old table if a new one was saved.
 def run_into(command, target, mode):
-    for name, text in {**FILES, "log": b""}.items():
-        Path(name).write_bytes(text)
+    write_files({**FILES, "log": b""})
     os.link(target, "second_name")
     with open("second_name", mode) as stderr, open(target, "rb") as written, open("bad") as stdin:
         # A development build has a note of its own about saving a file that has two names.
         os.unlink("second_name")
-        outcome = run(command, stderr, stdin)
+        outcome = run(command, stdin=stdin, stderr=stderr)
         return outcome, {name: Path(name).read_bytes() for name in FILES}, written.read()
 
 
 os.symlink("loop", "loop")  # The system can't say which file this is.
 for code, command in RUNS:
     outcome, files, message = run_into(command, "log", "ab")
-    assert outcome[0] == code and message.startswith(b"calibrate: "), (command, outcome, message)
+    assert outcome.code == code and message.startswith(b"calibrate: "), (command, outcome, message)
 
     reads_stdin = command.endswith(("/dev/stdin", "--table table"))
     for name in FILES:
@@ -75,7 +70,7 @@ for code, command in RUNS:
 # A terminal or a socket still gets the message when it's the input too.
 for keyboard, stream in [pty.openpty(), [end.detach() for end in socket.socketpair()]]:
     os.write(keyboard, b"x\n")
-    assert run("apply --table table", stream, stream) == (1, b"")
+    assert run("apply --table table", stdin=stream, stderr=stream) == (1, b"", None)
     os.write(stream, b"end")
     shown = b""
     while not shown.endswith(b"end"):
@@ -86,6 +81,6 @@ for keyboard, stream in [pty.openpty(), [end.detach() for end in socket.socketpa
 os.mkfifo("fifo")
 fifo = os.open("fifo", os.O_RDWR)
 os.write(fifo, b"x\n")
-assert run("apply --table table fifo", fifo, subprocess.DEVNULL) == (1, b"")
+assert run("apply --table table fifo", stdin=DEVNULL, stderr=fifo) == (1, b"", None)
 os.write(fifo, b"end")
 assert os.read(fifo, 1000) == b"end"
