@@ -1,6 +1,6 @@
 #!/usr/bin/env python3
-# Sends standard error into each of a run's files, for each way that the run can end. The simulated
-# machine can't redirect it.
+# Tests where messages go, and where they're left out. The simulated machine can't redirect
+# standard error.
 import os
 import pty
 import socket
@@ -53,6 +53,7 @@ def run_into(command, target, mode):
         return outcome, {name: Path(name).read_bytes() for name in FILES}, written.read()
 
 
+# Standard error goes into each of the files, for each way that a run can end.
 os.symlink("loop", "loop")  # The system can't say which file this is.
 for code, command in RUNS:
     outcome, files, message = run_into(command, "log", "ab")
@@ -84,3 +85,35 @@ os.write(fifo, b"x\n")
 assert run("apply --table table fifo", stdin=DEVNULL, stderr=fifo) == (1, b"", None)
 os.write(fifo, b"end")
 assert os.read(fifo, 1000) == b"end"
+
+# The message is left out too if the output goes into the input with it.
+write_files(FILES)
+assert run("fit --weights weights sample >> sample 2>&1").code == 1
+assert Path("sample").read_bytes() == FILES["sample"]
+
+# In a job's log, the alarm comes after the report. A report that's lost isn't taken for drift.
+alarm = "check --weights weights --table table --max-error 0.5 backwards"
+code, report, message = run(alarm)
+assert code == 3 and b"calibration_error,1.000000" in report and b"above the limit" in message
+assert run(f"{alarm} 2>&1") == (3, report + message, b"")
+assert run(f"{alarm} 2>> table") == (3, report, b"")
+assert Path("table").read_bytes() == FILES["table"]
+lost = run(f"{alarm} > /dev/full")
+assert lost.code == 1 and b"the disk is full" in lost.message, lost
+
+# A flat table's warning comes after it in a pipe or a log, but stays out of the table's own file.
+flat = "fit --weights weights backwards"
+code, table, warning = run(flat)
+assert (code, table) == (0, b"margin,probability\n1,0.5\n2,0.5\n")
+assert b"the table is flat" in warning
+assert run(f"{flat} 2>&1") == (0, table + warning, b"")
+
+with open("log", "wb", buffering=0) as log:
+    log.write(b"started\n")
+    assert run(f"{flat} 2>&1", stdout=log).code == 0
+assert Path("log").read_bytes() == b"started\n" + table + warning
+
+for redirect, shown in [("", warning), ("2> other", b""), ("2>&1", b""), ("2> printed", b"")]:
+    assert run(f"{flat} > printed {redirect}") == (0, b"", shown), redirect
+    assert Path("printed").read_bytes() == table, redirect
+assert Path("other").read_bytes() == warning

@@ -1,10 +1,9 @@
 #!/bin/sh
-# Gives fit and check their weights in each way that a user can name an ordinary file.
-set -eu
+# Gives fit and check their weights in each way that a user can name an ordinary file, and then as
+# each thing that they refuse.
+. "$(dirname "$0")/harness.sh"
+write_example
 
-printf '%s\n' 'bias 0.5' 2 -1 > weights.txt
-printf '%s\n' 1,2,1.5 0,0,1.5 0,0.25,0 1,1,2.5 > sample.csv
-"$PROGRAM" fit --weights weights.txt sample.csv > table.csv
 "$PROGRAM" check --weights weights.txt --table table.csv sample.csv > report
 
 # Expects the weights $1 to give what weights.txt does.
@@ -48,3 +47,27 @@ cp weights.txt private
 chmod 600 private
 chown 1234:1234 private 2> /dev/null || true
 expect_works private
+
+# Runs fit and check with the weights $1, and expects each to refuse them with the message $2.
+expect_refused() {
+  for command in fit 'check --table table.csv'; do
+    expect_exit 1 timeout 20 "$PROGRAM" $command --weights "$1" sample.csv
+    expect_text err "$2"
+    diff /dev/null out
+  done
+}
+
+not_ordinary='the weights must be an ordinary file'
+cat weights.txt | expect_refused /dev/stdin "/dev/stdin: $not_ordinary"
+cat weights.txt | expect_refused /dev/fd/3 "/dev/fd/3: $not_ordinary" 3<&0
+mkfifo fifo
+expect_refused fifo "fifo: $not_ordinary"
+ln -s fifo fifo_link
+expect_refused fifo_link "fifo_link: $not_ordinary"
+expect_refused /dev/null "/dev/null: $not_ordinary"
+expect_refused missing 'missing: No such file or directory'
+expect_refused "$(printf 'missing_caf\351')" 'No such file or directory'
+expect_refused . '.: Is a directory'
+expect_refused weights.txt/x 'weights.txt/x: Not a directory'
+: > empty
+expect_refused empty 'empty: there are no weights'
