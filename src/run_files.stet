@@ -20,11 +20,11 @@ fn path_of(input: cli.File?) -> Path { input?.path() else standard_input }
 
 // What the system says of two names. Each guard below decides every case for itself.
 type Overlap =
-  | distinct     // They're two files, or one of them is missing.
-  | same_device  // It's a terminal, or a device like /dev/null.
-  | same_socket
+  | distinct                    // They're two files, or one of them is missing.
+  | same_device                 // It's a terminal, or a device like /dev/null.
+  | same_socket                 // It's a socket.
   | same_file                   // It's anything else, including a pipe or a disk.
-  | same_but_unknown(io.Error)  // The system then couldn't say which of those it is.
+  | same_but_unknown(io.Error)  // They're one file, but its kind couldn't be looked up.
   | unknown(io.Error)           // One of the names couldn't be looked up.
 
 fn overlap(first: Path, second: Path) -> Overlap {

@@ -1,4 +1,5 @@
-// The terms that the claims in pooling.stet use. None of this is built into the program.
+// The terms that the claims in pooling.stet use, and the claim that a table is true to its sample.
+// None of this is built into the program.
 part of pooling
 
 // The table doesn't mislead: of the examples that get a probability, just that share are positive.
