@@ -104,6 +104,7 @@ fn bins_of(sorted: [Prediction], bin_count: BinCount) -> List<Bin> {
 
   var bins = List<Bin>(), done = 0
   while done < sorted.size {
+    // The bins so far are just those of the examples before `done`.
     invariant is_binned_up_to(done, bins, sorted, bin_count)
     decreases sorted.size - done
 

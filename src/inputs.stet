@@ -1,7 +1,6 @@
 // Reads the inputs that are made of lines: a sample, margins and a table.
 import cli
 import io
-import system
 import ./calibration { Margin, Table }
 import ./lines { Lines }
 import ./pooling { Example }
@@ -68,7 +67,6 @@ pub fn read_table(file: cli.File) -> Table {
 
   var lines = Lines(io.reader(file.path()), file.text()), parser = table_file.Parser.new()
   while lines.advance() {
-    invariant lines.input.name == file.path().display() and lines.input.end == system.no_limit
     invariant lines.line_number > 0 or parser.table is none
     invariant every contents: List<u8> {
       done = lines.line_end()

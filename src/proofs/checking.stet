@@ -75,13 +75,17 @@ proof fn sorting_ignores_order(table: Table, examples: [Example], reordered: [Ex
 
   claim identical(sorted_predictions(table, reordered), sorted_predictions(table, examples))
 
+  // Both samples give the same predictions, in some order.
   permutation_map(reordered, examples, example => predict(table, example))
   (first, second) = (sorted_predictions(table, reordered), sorted_predictions(table, examples))
   prove every prediction in predictions_of(table, examples) {
     not identical(prediction.probability, -0.0)
   }
 
+  // Sorting brings in no -0.
   prove every prediction in second { not identical(prediction.probability, -0.0) }
+
+  // So two neighbors are either in strict order or the same.
   prove every at in 1..second.size {
     comes_before(second[at - 1], second[at]) or identical(second[at - 1], second[at])
   }
